@@ -1,0 +1,22 @@
+# Notes
+
+## Open questions about the spec
+
+- **Can a photo show two species?** The spec speaks of one predicted species, so a label and a
+  verdict each name one species, or no animal. A mixed photo needs a rule in the caller, such as
+  naming the nearest animal.
+- **Should unreadable photos be shared out among the species?** They aren't, since that would
+  assume that they look like the readable ones. They get an estimate of their own, so a species'
+  count is of the photos in which a volunteer could recognize it.
+- **What if there are more checks than photos?** They can't all be spent without asking twice, so
+  that budget is refused, and the refusal says how many photos there are.
+
+## Rules that must always hold
+
+1. No photo is requested twice.
+2. The checks add up to exactly the budget.
+3. Every group gets its minimum sample, or the budget is refused before anyone checks a photo.
+4. An unreadable photo is counted separately, and never as a photo with no animal.
+5. Every draw is in the record, and a verdict that was given is never lost or changed.
+6. The corrected counts add up to the number of photos, and lean neither high nor low.
+7. A count is never shown as certain while there are unchecked photos that could change it.

@@ -1,0 +1,1 @@
+// Chooses which automatically labeled wildlife photos a volunteer should check.
