@@ -1,1 +1,3 @@
 // Chooses which automatically labeled wildlife photos a volunteer should check.
+
+import ./catalog

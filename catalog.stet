@@ -1,0 +1,92 @@
+// The photos that a survey is about, grouped by site, lighting and predicted species.
+
+// The caller's own number for a photo.
+pub type PhotoId = u64
+
+// Names are compared exactly, so "Lynx" and "lynx" are two species.
+pub type Species = Text where not it.is_blank(), "a species needs a name"
+
+// What a photo shows.
+pub type Label = no_animal | animal(Species)
+
+// A photo, and the label that it was given automatically.
+pub data Photo { id: PhotoId, site: Text, lighting: Text, predicted: Label }
+
+// What the photos of one group have in common.
+pub data GroupKey { site: Text, lighting: Text, predicted: Label }
+
+pub data PhotoGroup { key: GroupKey, photos: List<PhotoId> }
+
+// The catalog already has a photo with this id.
+pub data DuplicatePhoto { id: PhotoId }
+
+DuplicatePhoto is Shown {
+  fn text(self) -> Text { "photo {@id} is already in the catalog" }
+}
+
+// The photos to sample from. It keeps little more than their ids, so millions can be added.
+pub type Catalog {
+  pub readonly ids: Set<PhotoId>,
+  pub readonly members: Map<GroupKey, List<PhotoId>>,
+}
+  // Each photo is in exactly one group, once.
+  claim every id: PhotoId {
+    @members.values().sum(photos => photos.count_of(id)) == if @ids.has(id) { 1 } else { 0 }
+  }
+  claim @members.values().sum(photos => photos.size) == @ids.size
+
+// Returns a catalog with no photos.
+export fn Catalog.new() -> Catalog {
+  claim result.ids.size == 0
+
+  Catalog { ids: Set(), members: Map() }
+}
+
+// Adds a photo to its group. A second photo with the same id is refused, and changes nothing.
+export fn Catalog.add(edit self, photo: Photo) fails DuplicatePhoto {
+  claim fails == (old @ids).has(photo.id)
+  claim if fails { identical(self, old self) }
+  claim every id: PhotoId { @ids.has(id) == (id == photo.id or (old @ids).has(id)) }
+
+  if @ids.has(photo.id) { fail DuplicatePhoto { id: photo.id } }
+
+  key = GroupKey { site: photo.site, lighting: photo.lighting, predicted: photo.predicted }
+  @ids.add(photo.id)
+  @members.get_or_insert(key, []).push(photo.id)
+}
+
+// Lists the groups and their photos. Both are sorted, so that a seed draws the same photos whatever
+// order they were added in.
+pub fn Catalog.groups(self) -> List<PhotoGroup> {
+  claim every id: PhotoId {
+    result.sum(group => group.photos.count_of(id)) == if @ids.has(id) { 1 } else { 0 }
+  }
+
+  claim result.sum(group => group.photos.size) == @ids.size
+
+  var groups = @members.map((key, photos) => PhotoGroup { key, photos })
+  prove every id: PhotoId {
+    groups.sum(group => group.photos.count_of(id)) == if @ids.has(id) { 1 } else { 0 }
+  }
+
+  for at in 0..groups.size {
+    invariant every id: PhotoId {
+      groups.sum(group => group.photos.count_of(id)) == if @ids.has(id) { 1 } else { 0 }
+    }
+
+    invariant groups.sum(group => group.photos.size) == @ids.size
+
+    groups[at].photos.sort()
+  }
+
+  groups.sort_by(group => (group.key.site[..], group.key.lighting[..], group.key.predicted.order()))
+  groups
+}
+
+// A key to sort labels by. No species has an empty name, so "no animal" comes first.
+pub fn Label.order(self) -> Str {
+  match self {
+    :no_animal => ""
+    :animal(species) => species
+  }
+}
