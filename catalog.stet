@@ -55,6 +55,11 @@ export fn Catalog.add(edit self, photo: Photo) fails DuplicatePhoto {
   @members.get_or_insert(key, []).push(photo.id)
 }
 
+// The number of photos, if no more than `limit` are counted in each group.
+pub spec fn Catalog.photos_within(self, limit: Int) -> Int {
+  @members.values().sum(photos => min(photos.size, limit))
+}
+
 // Lists the groups and their photos. Both are sorted, so that a seed draws the same photos whatever
 // order they were added in.
 pub fn Catalog.groups(self) -> List<PhotoGroup> {
@@ -63,6 +68,9 @@ pub fn Catalog.groups(self) -> List<PhotoGroup> {
   }
 
   claim result.sum(group => group.photos.size) == @ids.size
+  claim every limit: Size {
+    result.sum(group => min(group.photos.size, limit)) == @photos_within(limit)
+  }
 
   var groups = @members.map((key, photos) => PhotoGroup { key, photos })
   prove every id: PhotoId {
@@ -75,6 +83,9 @@ pub fn Catalog.groups(self) -> List<PhotoGroup> {
     }
 
     invariant groups.sum(group => group.photos.size) == @ids.size
+    invariant every limit: Size {
+      groups.sum(group => min(group.photos.size, limit)) == @photos_within(limit)
+    }
 
     groups[at].photos.sort()
   }

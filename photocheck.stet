@@ -1,3 +1,122 @@
 // Chooses which automatically labeled wildlife photos a volunteer should check.
+//
+// Add the photos to a `Catalog`, and make a `Survey` of it. Then call `next_round` for the photos
+// to check, and `record` with each verdict, until there's no round left.
 
-import ./catalog
+import ./catalog { Catalog, PhotoId }
+import ./plan { Plan, Refusal, variability }
+import ./sampler { BadVerdict, Draw, Sampler, Verdict, adds_draws, drawn_from }
+
+// The last round that was requested.
+type Stage = not_started | pilot | follow_up
+
+// This many photos were requested and have no verdict yet.
+pub data Unanswered { photos: Size }
+
+Unanswered is Shown {
+  fn text(self) -> Text {
+    "still waiting for {@photos.with_noun("verdict", "verdicts")}"
+  }
+}
+
+// A stratified sample that's being checked. It doesn't see photos that are added to its catalog
+// later.
+pub type Survey { plan: Plan, sampler: Sampler, stage: Stage }
+  claim @plan.fits(@sampler.sizes())
+  claim if @stage is :not_started {
+    @sampler.draws.size == 0 and every pool in @sampler.pools { pool.undrawn.size == pool.size }
+  }
+  claim if @stage is :pilot {
+    @sampler.draws.size == @sampler.sizes().sum(size => @plan.pilot_checks(size))
+      and every pool in @sampler.pools {
+        pool.undrawn.size == pool.size - @plan.pilot_checks(pool.size)
+      }
+  }
+  // **The budget is spent exactly, and every group gets its minimum.**
+  claim if @stage is :follow_up {
+    @sampler.draws.size == @plan.budget and every group, pool in @sampler.pools {
+      drawn_from(@sampler.draws, group) >= min(pool.size, @plan.minimum_per_group)
+    }
+  }
+
+// Starts a survey, or refuses a budget that can't be spent exactly with every group getting its
+// minimum.
+export fn Survey.new(catalog: Catalog, plan: Plan) -> Survey fails Refusal {
+  spec needed = catalog.photos_within(plan.minimum_per_group)
+
+  claim succeeds == (catalog.ids.size > 0 and needed <= plan.budget <= catalog.ids.size)
+  claim if succeeds { result.plan == plan and result.stage is :not_started }
+
+  sampler = Sampler.new(catalog, plan.seed)
+  plan.check_budget(sampler.sizes())
+  Survey { plan, sampler, stage: :not_started }
+}
+
+// Returns the photos to check next: first the pilot, then the follow-up, and after that none. They
+// may be checked in any order, but all of one round's verdicts have to be in before the next call.
+export fn Survey.next_round(edit self) -> List<PhotoId>? fails Unanswered {
+  // **No photo is requested twice,** and each one that's requested goes in the record.
+  claim if succeeds and result is some(photos) {
+    adds_draws(old @sampler.draws, @sampler.draws, photos)
+  }
+
+  claim fails == (old @sampler.draws).any((_, draw) => draw.verdict is none)
+  claim if succeeds { (result is none) == (old @stage is :follow_up) }
+  claim if succeeds {
+    @stage == if old @stage is :not_started { :pilot } else { :follow_up }
+  }
+
+  claim if fails or result is none { identical(self, old self) }
+  claim @plan == old @plan
+
+  @check_answered()
+  sizes = @sampler.sizes()
+  match @stage {
+    :not_started => {
+      quotas = sizes.map(size => @plan.pilot_checks(size))
+      @stage = :pilot
+      @sampler.draw_round(:pilot, quotas)
+    }
+    :pilot => {
+      variabilities = @sampler.verdicts(:pilot).map(verdicts => variability(verdicts))
+      quotas = @plan.follow_up_checks(sizes, variabilities)
+      @stage = :follow_up
+      @sampler.draw_round(:follow_up, quotas)
+    }
+    :follow_up => none
+  }
+}
+
+fn Survey.check_answered(self) fails Unanswered {
+  photos = @sampler.draws.count((_, draw) => draw.verdict is none)
+  if photos > 0 { fail Unanswered { photos } }
+}
+
+// Records a volunteer's verdict on a photo that was requested. A photo takes only one verdict.
+export fn Survey.record(edit self, photo: PhotoId, verdict: Verdict) fails BadVerdict {
+  spec before = old @sampler.draws
+
+  // **A verdict is never lost or changed.**
+  claim succeeds == (before.get(photo) is some(draw) and draw.verdict is none)
+  claim if succeeds {
+    @sampler.draws.get(photo) == Draw { ..before[photo], verdict }
+  }
+
+  claim if fails { identical(self, old self) }
+  claim every other: PhotoId {
+    other == photo or @sampler.draws.get(other) == before.get(other)
+  }
+
+  claim @plan == old @plan and @stage == old @stage
+
+  @sampler.record(photo, verdict)
+}
+
+// Returns every draw so far, with its verdict if it has one.
+export fn Survey.draws(self) -> List<Draw> {
+  claim result.size == @sampler.draws.size
+  claim every draw in result { @sampler.draws.get(draw.photo) == draw }
+  claim result.all_distinct(draw => draw.photo)
+
+  @sampler.draws.values()
+}

@@ -61,6 +61,9 @@ pub spec fn drawn_from(draws: Map<PhotoId, Draw>, group: Int) -> Int {
 pub fn Sampler.new(catalog: Catalog, seed: u64) -> Sampler {
   claim result.draws.size == 0
   claim result.pools.sum(pool => pool.size) == catalog.ids.size
+  claim every limit: Size {
+    result.pools.sum(pool => min(pool.size, limit)) == catalog.photos_within(limit)
+  }
 
   pools = catalog.groups().map(group => {
     Pool { key: group.key, size: group.photos.size, undrawn: group.photos }
@@ -158,4 +161,19 @@ pub fn Sampler.record(edit self, photo: PhotoId, verdict: Verdict) fails BadVerd
   edit draw = @draws.get(photo) else fail :not_requested(photo)
   if draw.verdict is not none { fail :already_answered(photo) }
   draw.verdict = verdict
+}
+
+// Returns the number of photos in each group.
+pub fn Sampler.sizes(self) -> List<Size> { @pools.map(pool => pool.size) }
+
+// Returns each group's verdicts so far from one round.
+pub fn Sampler.verdicts(self, round: Round) -> List<List<Verdict>> {
+  claim result.size == @pools.size
+
+  var by_group = List.filled(@pools.size, List<Verdict>())
+  for _, draw in @draws {
+    if draw.round == round and draw.verdict is some(verdict) { by_group[draw.group].push(verdict) }
+  }
+
+  by_group
 }

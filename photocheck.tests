@@ -1,0 +1,91 @@
+import ./network { Network, deer, empty, lynx, plan_of, unreadable }
+
+// Two groups of 1,000 photos. The first is all alike, and the second is mixed.
+fn clear_and_murky() -> Network {
+  var network = Network {}
+  network.add("clear", :animal("deer"), [(1000, deer)])
+  network.add("murky", :animal("deer"), [(250, deer), (250, lynx), (250, empty), (250, unreadable)])
+  network
+}
+
+test "the follow-up spends more where the pilot disagreed" {
+  network = clear_and_murky()
+  var survey = Survey.new(network.catalog, plan_of(240, 20, 25))
+  requested = network.answer_all(edit survey)
+
+  // The groups' variabilities are 0.30 and about 0.85, so the first gets about 52 of the other 200.
+  expect requested.size == 240
+  expect requested[..40].count(photo => photo < 1000) == 20
+  expect 50 <= requested[40..].count(photo => photo < 1000) <= 55
+}
+
+test "a round waits for every verdict of the one before" {
+  var survey = Survey.new(clear_and_murky().catalog, plan_of(10, 2, 3))
+  pilot = survey.next_round() else panic("there's a pilot")
+  expect survey.next_round() fails Unanswered { photos: 4 }
+
+  for photo in pilot[1..] { survey.record(photo, deer) }
+  expect survey.next_round() fails Unanswered { photos: 1 }
+
+  survey.record(pilot[0], unreadable)
+  expect survey.next_round() is some(follow_up) and follow_up.size == 6
+  expect survey.next_round() fails Unanswered { photos: 6 }
+}
+
+test "a survey that's over requests nothing more" {
+  network = clear_and_murky()
+  var survey = Survey.new(network.catalog, plan_of(10, 2, 3))
+  _ = network.answer_all(edit survey)
+  expect survey.next_round() is none and survey.draws().size == 10
+}
+
+test "a seed repeats its draws, and another seed makes others" {
+  network = clear_and_murky()
+  requests = [u64(7), 7, 8].map(seed => {
+    var survey = Survey.new(network.catalog, plan_of(20, 2, 3, seed))
+    network.answer_all(edit survey)
+  })
+
+  expect requests[0] == requests[1] and requests[0] != requests[2]
+}
+
+test "an empty catalog is refused" {
+  expect Survey.new(Catalog.new(), plan_of(0, 1, 2)) fails :no_photos
+}
+
+type Few = Int where 0 <= it <= 4
+type Mixes = List<(Few, Few, Few)> where 1 <= it.size <= 4
+
+test "every budget is either spent by the rules or refused" (mixes: Mixes, pilot: Few, seed: u64) {
+  minimum = pilot + 3
+  var network = Network {}, group_of = List<Int>(), minimums = List<Int>()
+  for group, (right, wrong, blurred) in mixes {
+    size = 1 + right + wrong + blurred
+    network.add("{group}", :no_animal, [(1 + right, empty), (wrong, lynx), (blurred, unreadable)])
+    group_of.grow_by(size, group)
+    minimums.push(min(size, minimum))
+  }
+
+  for budget in 0..=group_of.size + 1 {
+    plan = plan_of(budget, pilot + 1, minimum, seed)
+    if budget < minimums.sum() {
+      expect Survey.new(network.catalog, plan) fails :budget_too_small(minimums.sum())
+    } else if budget > group_of.size {
+      expect Survey.new(network.catalog, plan) fails :budget_too_large(group_of.size)
+    } else {
+      var survey = Survey.new(network.catalog, plan)
+      requested = network.answer_all(edit survey)
+      expect requested.size == budget and Set.of(requested).size == budget
+      expect survey.draws().map(draw => draw.photo).sorted() == requested.sorted()
+
+      for group, least in minimums {
+        expect requested.count(photo => group_of[Int(photo)] == group) >= least
+      }
+
+      for draw in survey.draws() {
+        expect draw.group == group_of[Int(draw.photo)]
+        expect draw.verdict == network.truth[Int(draw.photo)]
+      }
+    }
+  }
+}
