@@ -1,0 +1,152 @@
+// Estimates a count or a share, and its uncertainty, from samples that were drawn in two rounds.
+//
+// The rounds aren't simply pooled. A pilot that found mistakes is diluted by a large follow-up, and
+// one that found none isn't, so pooling hides mistakes, and more groups don't average that out.
+// Instead each round stands for its own part of the group, whatever the pilot's verdicts were.
+
+// An estimate and its uncertainty.
+pub data Estimate {
+  value: F64,
+  // This is 0 if the checks in each group all agreed, so go by `low` and `high`, which allow for
+  // what the sample may have missed.
+  standard_error: F64,
+  // The ends of an approximate 95% interval.
+  low: F64,
+  high: F64,
+}
+
+// One round's checks in one group. Hits are what's being counted, and misses are the rest of what
+// a share is taken of. Checks that are neither are `left_out`.
+pub data Tally { hits: Size, misses: Size, left_out: Size = 0 }
+
+// Both rounds in a group of `size` photos. The pilot stands for `pilot_covers` of them, and the
+// follow-up for the rest. Each round stands for at least its own photos, and only a group that the
+// pilot checked in full has no follow-up.
+pub data Stratum { size: Size, pilot_covers: Size, pilot: Tally, follow_up: Tally }
+  where 1 <= pilot.checks() <= pilot_covers <= size - follow_up.checks()
+    and (follow_up.checks() >= 1 or pilot.checks() == size)
+
+// 95% of a normal distribution is within this many standard deviations of its mean.
+const z = 1.96
+
+// Estimates how many of all the photos are hits.
+pub fn estimate_count(strata: [Stratum]) -> Estimate {
+  totals = add_up(strata)
+  variance = variance_of(strata, 0.0)
+  Estimate {
+    value: totals.hits,
+    standard_error: variance.sqrt(),
+    low: max(totals.hits - margin(variance, totals.step_down), totals.seen_hits),
+    high: min(totals.hits + margin(variance, totals.step_up), totals.seen_hits + totals.unchecked),
+  }
+}
+
+// Estimates hits / (hits + misses) over all the photos. Returns none if no check found either.
+pub fn estimate_share(strata: [Stratum]) -> Estimate? {
+  totals = add_up(strata)
+  whole = totals.hits + totals.misses
+  if whole == 0.0 { return none }
+
+  value = totals.hits / whole
+  variance = variance_of(strata, value)
+  largest_whole = totals.seen_hits + totals.seen_misses + totals.unchecked
+  least = totals.seen_hits / largest_whole
+  most = (totals.seen_hits + totals.unchecked) / largest_whole
+  Estimate {
+    value,
+    standard_error: variance.sqrt() / whole,
+    low: max(value - margin(variance, totals.step_down) / whole, least),
+    high: min(value + margin(variance, totals.step_up) / whole, most),
+  }
+}
+
+// Returns how far the truth may be from an estimate, in photos.
+//
+// As in Wilson's interval, it uses the variance that there would be at the interval's end, by
+// solving margin² = z² (variance + step × margin). So a species that was never seen still gets an
+// upper limit, of about four checks' worth of photos.
+fn margin(variance: F64, step: F64) -> F64 {
+  shift = z * z * step / 2.0
+  shift + (z * z * variance + shift * shift).sqrt()
+}
+
+data Totals {
+  // These are estimates for all the photos.
+  hits: F64 = 0.0,
+  misses: F64 = 0.0,
+  // These are exact, so they limit what the truth can be.
+  seen_hits: F64 = 0.0,
+  seen_misses: F64 = 0.0,
+  unchecked: F64 = 0.0,
+  // The most unchecked photos that one check stands for, where misses are rare and where hits are.
+  step_down: F64 = 0.0,
+  step_up: F64 = 0.0,
+}
+
+fn add_up(strata: [Stratum]) -> Totals {
+  var totals = Totals {}
+  for stratum in strata {
+    totals.add(stratum.pilot, stratum.pilot_covers)
+    totals.add(stratum.follow_up, stratum.size - stratum.pilot_covers)
+  }
+
+  totals
+}
+
+// Adds a round that stands for `covered` photos.
+fn Totals.add(edit self, tally: Tally, covered: Size) {
+  if covered == 0 { return }
+
+  checks = F64(tally.checks())
+  unchecked = F64(covered) - checks
+  @hits += F64(covered) * F64(tally.hits) / checks
+  @misses += F64(covered) * F64(tally.misses) / checks
+  @seen_hits += F64(tally.hits)
+  @seen_misses += F64(tally.misses)
+  @unchecked += unchecked
+  if tally.misses <= tally.hits { @step_down = max(@step_down, unchecked / checks) }
+  if tally.hits <= tally.misses { @step_up = max(@step_up, unchecked / checks) }
+}
+
+// Returns the variance of the estimate of hits - share × (hits + misses).
+fn variance_of(strata: [Stratum], share: F64) -> F64 {
+  var variance = 0.0
+  for stratum in strata { variance += stratum.variance(share) }
+  variance
+}
+
+// The first term comes from which photos were in the pilot, and the second from which of the rest
+// were in the follow-up. Both shrink to 0 as the group comes to be checked in full.
+fn Stratum.variance(self, share: F64) -> F64 {
+  if @pilot.checks() + @follow_up.checks() == @size { return 0.0 }
+
+  pilot = F64(@pilot.checks())
+  rest = F64(@size) - pilot
+  pilot_factor = F64(@size) * (F64(@pilot_covers) - pilot).powi(2) / (rest * pilot)
+  follow_up_factor =
+    F64(@size - @pilot_covers).powi(2) * (1.0 / F64(@follow_up.checks()) - 1.0 / rest)
+  pilot_factor * @spread_in(@pilot, share) + follow_up_factor * @spread_in(@follow_up, share)
+}
+
+// A round with one check has no spread of its own, so it uses that of both rounds.
+fn Stratum.spread_in(self, round: Tally, share: F64) -> F64 {
+  if round.checks() >= 2 { return round.spread(share) }
+
+  both = Tally {
+    hits: @pilot.hits + @follow_up.hits,
+    misses: @pilot.misses + @follow_up.misses,
+    left_out: @pilot.left_out + @follow_up.left_out,
+  }
+
+  both.spread(share)
+}
+
+// Returns the sample variance of scores that are 1 - share for a hit, -share for a miss, and 0 for
+// the rest. It adds up squared differences between pairs, which rounding can't make negative.
+fn Tally.spread(self, share: F64) -> F64 {
+  (hits, misses, checks) = (F64(@hits), F64(@misses), F64(@checks()))
+  with_left_out = F64(@left_out) * (hits * (1.0 - share).powi(2) + misses * share.powi(2))
+  (hits * misses + with_left_out) / (checks * (checks - 1.0))
+}
+
+fn Tally.checks(self) -> Int { @hits + @misses + @left_out }

@@ -1,0 +1,102 @@
+fn is_near(actual: F64, expected: F64) -> Bool { (actual - expected).abs() < 1e-6 }
+
+fn tally(hits: Size, misses: Size, left_out: Size = 0) -> Tally { Tally { hits, misses, left_out } }
+
+test "each round is scaled up to the photos that it stands for" {
+  strata = [
+    Stratum { size: 1000, pilot_covers: 200, pilot: tally(1, 3), follow_up: tally(5, 5) },
+    Stratum { size: 3, pilot_covers: 3, pilot: tally(2, 1), follow_up: tally(0, 0) },
+  ]
+
+  expect estimate_count(strata).value == 50.0 + 400.0 + 2.0
+}
+
+test "a group that was checked in full has no uncertainty" {
+  strata = [Stratum { size: 10, pilot_covers: 4, pilot: tally(1, 3), follow_up: tally(2, 2, 2) }]
+  expect estimate_count(strata) == Estimate { value: 3.0, standard_error: 0.0, low: 3.0, high: 3.0 }
+  expect estimate_share(strata)
+    == Estimate { value: 0.375, standard_error: 0.0, low: 0.375, high: 0.375 }
+}
+
+test "what was never seen may still be there" {
+  count = estimate_count([
+    Stratum { size: 100_000, pilot_covers: 10_000, pilot: tally(0, 10), follow_up: tally(0, 90) },
+  ])
+
+  // The exact binomial limit for 0 of 100 is 3.62%.
+  expect count.value == 0.0 and count.low == 0.0 and 3620.0 < count.high < 3900.0
+}
+
+test "a share leaves out the checks that are neither hits nor misses" {
+  some_readable = Stratum {
+    size: 80,
+    pilot_covers: 40,
+    pilot: tally(3, 1),
+    follow_up: tally(0, 1, 3),
+  }
+
+  expect estimate_share([some_readable])?.value == 30.0 / 50.0
+
+  none_readable = Stratum { ..some_readable, pilot: tally(0, 0, 4), follow_up: tally(0, 0, 4) }
+  expect estimate_share([none_readable]) is none
+  expect estimate_share([]) is none
+}
+
+test "with even weights, a share's standard error is the textbook's" {
+  // These are 800 hits in 1,000 readable photos, from a group so large that its size doesn't count.
+  half = tally(400, 100, 250)
+  strata = [
+    Stratum { size: 2_000_000_000, pilot_covers: 1_000_000_000, pilot: half, follow_up: half },
+  ]
+  share = estimate_share(strata) else panic("some were readable")
+  expect (share.standard_error / (0.8 * 0.2 / 1000.0).sqrt() - 1.0).abs() < 0.001
+}
+
+// The chance that `checks` photos, drawn from `size` of which `hits` are hits, have `found` hits.
+fn chance_of(found: Int, checks: Int, hits: Int, size: Int) -> F64 {
+  ways(hits, found) * ways(size - hits, checks - found) / ways(size, checks)
+}
+
+fn ways(items: Int, chosen: Int) -> F64 {
+  var product = 1.0
+  for at in 0..chosen { product *= F64(items - at) / F64(at + 1) }
+  product
+}
+
+test "over all possible samples, a count and its variance are right on average" {
+  (size, hits) = (40, each(0..=40))
+  var mean = 0.0, true_variance = 0.0, mean_variance = 0.0
+  for in_pilot in 0..=3 {
+    // As in a survey, a pilot that disagrees earns a larger follow-up.
+    checks = if in_pilot is 0 | 3 { 2 } else { 9 }
+    for later in 0..=checks {
+      chance =
+        chance_of(in_pilot, 3, hits, size) * chance_of(later, checks, hits - in_pilot, size - 3)
+      (pilot, follow_up) = (tally(in_pilot, 3 - in_pilot), tally(later, checks - later))
+      count = estimate_count([Stratum { size, pilot_covers: 15, pilot, follow_up }])
+      mean += chance * count.value
+      true_variance += chance * (count.value - F64(hits)).powi(2)
+      mean_variance += chance * count.standard_error.powi(2)
+    }
+  }
+
+  expect is_near(mean, F64(hits)) and is_near(mean_variance, true_variance)
+}
+
+test "an interval holds its estimate, and is a point only if every photo was checked" {
+  tallies = [tally(1, 0), tally(0, 1), tally(0, 0, 1), tally(3, 0), tally(0, 3), tally(1, 1, 1)]
+  (pilot, follow_up) = (tallies[each(0..6)], tallies[each(0..6)])
+  pilot_covers = pilot.checks() + each(0, 1, 50)
+  size = pilot_covers + follow_up.checks() + each(0, 1, 50)
+  strata = [Stratum { size, pilot_covers, pilot, follow_up }]
+  seen = pilot.hits + follow_up.hits
+  unchecked = size - pilot.checks() - follow_up.checks()
+
+  count = estimate_count(strata)
+  expect F64(seen) <= count.low <= count.value <= count.high <= F64(seen + unchecked)
+  expect (count.low == count.high) == (unchecked == 0)
+  if estimate_share(strata) is some(share) {
+    expect 0.0 <= share.low <= share.value <= share.high <= 1.0
+    expect (share.low == share.high) == (unchecked == 0)
+  }
+}
