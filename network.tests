@@ -3,6 +3,7 @@
 import ./catalog { Catalog, Label, Photo }
 import ./photocheck { Survey }
 import ./plan { Plan }
+import ./report { Report }
 import ./sampler { Verdict }
 
 pub const deer = Verdict.shows(:animal("deer"))
@@ -36,4 +37,10 @@ pub fn Network.answer_all(self, edit survey: Survey) -> List<u64> {
   }
 
   requested
+}
+
+pub fn Network.survey(self, plan: Plan) -> Report {
+  var survey = Survey.new(@catalog, plan)
+  _ = @answer_all(edit survey)
+  survey.report()
 }

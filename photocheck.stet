@@ -1,10 +1,11 @@
 // Chooses which automatically labeled wildlife photos a volunteer should check.
 //
 // Add the photos to a `Catalog`, and make a `Survey` of it. Then call `next_round` for the photos
-// to check, and `record` with each verdict, until there's no round left.
+// to check, and `record` with each verdict, until there's no round left. `report` has the results.
 
 import ./catalog { Catalog, PhotoId }
 import ./plan { Plan, Refusal, variability }
+import ./report { Report, summarize }
 import ./sampler { BadVerdict, Draw, Sampler, Verdict, adds_draws, drawn_from }
 
 // The last round that was requested.
@@ -16,6 +17,15 @@ pub data Unanswered { photos: Size }
 Unanswered is Shown {
   fn text(self) -> Text {
     "still waiting for {@photos.with_noun("verdict", "verdicts")}"
+  }
+}
+
+// The survey has photos still to request, or verdicts still to come.
+pub data Unfinished { checks_left: Size }
+
+Unfinished is Shown {
+  fn text(self) -> Text {
+    "the survey has {@checks_left.with_noun("check", "checks")} to go"
   }
 }
 
@@ -119,4 +129,38 @@ export fn Survey.draws(self) -> List<Draw> {
   claim result.all_distinct(draw => draw.photo)
 
   @sampler.draws.values()
+}
+
+// Returns the corrected counts, the labels' accuracy and every draw, once the whole budget has been
+// spent. There's no early report, since the verdicts that come first may be of the easiest photos.
+export fn Survey.report(self) -> Report fails Unfinished {
+  claim succeeds == (@sampler.draws.count((_, draw) => draw.verdict is not none) == @plan.budget)
+  claim if succeeds {
+    result.draws == @draws() and result.draws.size == @plan.budget
+  }
+
+  // **Every group got its minimum.**
+  claim if succeeds {
+    every at, group in result.groups {
+      result.draws.count(draw => draw.group == at) >= min(group.photos, @plan.minimum_per_group)
+    }
+  }
+
+  // **Unreadable photos are counted separately.**
+  claim if succeeds {
+    result.unreadable.confirmed == result.draws.count(draw => draw.verdict == :unreadable)
+      and result.no_animal.confirmed
+        == result.draws.count(draw => draw.verdict == :shows(:no_animal))
+  }
+
+  checks_left = @plan.budget - @sampler.draws.count((_, draw) => draw.verdict is not none)
+  if checks_left > 0 { fail Unfinished { checks_left } }
+
+  prove @stage is :follow_up
+    or @sampler.sizes().sum(size => @plan.pilot_checks(size)) == @plan.budget
+  prove every group, pool in @sampler.pools {
+    drawn_from(@sampler.draws, group) >= min(pool.size, @plan.minimum_per_group)
+  }
+
+  summarize(@plan, @sampler)
 }

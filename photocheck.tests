@@ -89,3 +89,17 @@ test "every budget is either spent by the rules or refused" (mixes: Mixes, pilot
     }
   }
 }
+
+test "there's no report until the last verdict is in" {
+  var survey = Survey.new(clear_and_murky().catalog, plan_of(10, 2, 3))
+  var checks_left = 10
+  while survey.next_round() is some(photos) {
+    for photo in photos {
+      expect survey.report() fails Unfinished { checks_left }
+      survey.record(photo, deer)
+      checks_left -= 1
+    }
+  }
+
+  expect checks_left == 0 and survey.report().draws == survey.draws()
+}

@@ -1,0 +1,179 @@
+// Turns a finished survey's verdicts into corrected counts and the labels' accuracy.
+
+import ./catalog { GroupKey, Label, Species }
+import ./estimate { Estimate, Stratum, Tally, estimate_count, estimate_share }
+import ./plan { Plan }
+import ./sampler { Draw, Sampler, Verdict }
+
+// What a survey found. The corrected counts of the species, of `no_animal` and of `unreadable` add
+// up to `photos`.
+pub data Report {
+  photos: Size,
+  // The share of the readable photos whose label is right, or none if no check was readable.
+  accuracy: Estimate?,
+  // Each species that was predicted or seen.
+  species: Map<Species, LabelCount>,
+  no_animal: LabelCount,
+  unreadable: UnreadableCount,
+  // These are in order of site, lighting and predicted species.
+  groups: List<GroupReport>,
+  draws: List<Draw>,
+}
+
+// How many photos show one species, or no animal.
+pub data LabelCount {
+  // The photos that were given this label automatically.
+  predicted: Size,
+  // The checks in which a volunteer gave it.
+  confirmed: Size,
+  // How many of all the photos a volunteer would give it to.
+  corrected: Estimate,
+  // The share of the readable photos with this automatic label in which it's right, or none if no
+  // check of one was readable.
+  accuracy: Estimate?,
+}
+
+// How many photos can't be read: among those that were checked, and among them all.
+pub data UnreadableCount { confirmed: Size, corrected: Estimate }
+
+// How one group was sampled.
+pub data GroupReport {
+  key: GroupKey,
+  photos: Size,
+  pilot_checks: Size,
+  follow_up_checks: Size,
+  // In the estimates, the pilot stands for this many photos, and the follow-up for the rest.
+  pilot_covers: Size,
+}
+
+// A group and its verdicts.
+data Sample { group: GroupReport, pilot: List<Verdict>, follow_up: List<Verdict> }
+
+// Reports on a sampler that has the verdicts of both rounds of `plan`.
+pub fn summarize(plan: Plan, sampler: Sampler) -> Report {
+  proved require plan.fits(sampler.sizes())
+  claim result.draws == sampler.draws.values() and result.groups.size == sampler.pools.size
+  claim every at, group in result.groups { group.photos == sampler.pools[at].size }
+  claim result.unreadable.confirmed == result.draws.count(draw => draw.verdict == :unreadable)
+  claim result.no_animal.confirmed == result.draws.count(draw => draw.verdict == :shows(:no_animal))
+
+  samples = samples_of(plan, sampler)
+  draws = sampler.draws.values()
+  var species = Map<Species, LabelCount>()
+  for name in species_in(samples) { species[name] = count_label(:animal(name), samples, draws) }
+
+  Report {
+    photos: sampler.sizes().sum(),
+    accuracy: accuracy_in(samples),
+    species,
+    no_animal: count_label(:no_animal, samples, draws),
+    unreadable: UnreadableCount {
+      confirmed: draws.count(draw => draw.verdict == :unreadable),
+      corrected: estimate_verdict(:unreadable, samples),
+    },
+    groups: samples.map(sample => sample.group),
+    draws,
+  }
+}
+
+fn samples_of(plan: Plan, sampler: Sampler) -> List<Sample> {
+  proved require plan.fits(sampler.sizes())
+  claim result.size == sampler.pools.size
+  claim every at, sample in result { sample.group.photos == sampler.pools[at].size }
+
+  (pilots, follow_ups) = (sampler.verdicts(:pilot), sampler.verdicts(:follow_up))
+
+  // These are the follow-ups that there would be if all the pilots had looked alike.
+  by_size_alone = plan.follow_up_checks(sampler.sizes(), List.filled(sampler.pools.size, 1.0))
+
+  var samples = List<Sample>()
+  for at, pool in sampler.pools {
+    invariant samples.size == at
+    invariant every done, sample in samples { sample.group.photos == sampler.pools[done].size }
+
+    (pilot, follow_up) = (pilots[at], follow_ups[at])
+    group = GroupReport {
+      key: pool.key,
+      photos: pool.size,
+      pilot_checks: pilot.size,
+      follow_up_checks: follow_up.size,
+      pilot_covers: pilot_covers(pool.size, pilot.size, by_size_alone[at], follow_up.size),
+    }
+
+    samples.push(Sample { group, pilot, follow_up })
+  }
+
+  samples
+}
+
+// Returns how many of a group's photos its pilot stands for. That's the pilot's share of the checks
+// that the group would get by size alone, since a share that depended on the verdicts would bias
+// the estimates. It gives way only to the follow-up's own photos, so a full check gives an exact
+// count.
+fn pilot_covers(size: Size, pilot: Size, by_size_alone: Size, follow_up: Size) -> Size {
+  min(size * pilot / (pilot + by_size_alone), size - follow_up)
+}
+
+fn species_in(samples: [Sample]) -> List<Species> {
+  var names = Set<Species>()
+  for sample in samples {
+    if sample.group.key.predicted is :animal(name) { names.add(name) }
+    for verdict in sample.pilot + sample.follow_up {
+      if verdict is :shows(:animal(name)) { names.add(name) }
+    }
+  }
+
+  names.keys().sorted()
+}
+
+fn count_label(label: Label, samples: [Sample], draws: [Draw]) -> LabelCount {
+  labeled = samples.filter(sample => sample.group.key.predicted == label)
+  LabelCount {
+    predicted: labeled.sum(sample => sample.group.photos),
+    confirmed: draws.count(draw => draw.verdict == :shows(label)),
+    corrected: estimate_verdict(:shows(label), samples),
+    accuracy: accuracy_in(labeled),
+  }
+}
+
+// Estimates how many photos would get this verdict.
+fn estimate_verdict(wanted: Verdict, samples: [Sample]) -> Estimate {
+  estimate_count(samples.map(sample => sample.stratum(verdicts => tally_verdict(wanted, verdicts))))
+}
+
+fn accuracy_in(samples: [Sample]) -> Estimate? {
+  estimate_share(samples.map(sample => {
+    sample.stratum(verdicts => tally_accuracy(sample.group.key.predicted, verdicts))
+  }))
+}
+
+fn Sample.stratum(self, tally: fn([Verdict]) -> Tally) -> Stratum {
+  Stratum {
+    size: @group.photos,
+    pilot_covers: @group.pilot_covers,
+    pilot: tally(@pilot),
+    follow_up: tally(@follow_up),
+  }
+}
+
+fn tally_verdict(wanted: Verdict, verdicts: [Verdict]) -> Tally {
+  // **An unreadable photo doesn't count toward any label,** including "no animal".
+  claim if wanted is :shows(_) {
+    result.hits + verdicts.count_of(:unreadable) <= verdicts.size
+  }
+
+  claim result.hits == verdicts.count_of(wanted) and result.hits + result.misses == verdicts.size
+
+  hits = verdicts.count(verdict => verdict == wanted)
+  Tally { hits, misses: verdicts.size - hits }
+}
+
+fn tally_accuracy(predicted: Label, verdicts: [Verdict]) -> Tally {
+  // **An unreadable photo makes its label neither right nor wrong.**
+  claim result.hits == verdicts.count_of(:shows(predicted))
+  claim result.misses == verdicts.count(verdict => verdict is :shows(label) and label != predicted)
+
+  hits = verdicts.count(verdict => verdict == :shows(predicted))
+  left_out = verdicts.count(verdict => verdict is :unreadable)
+  Tally { hits, misses: verdicts.size - hits - left_out, left_out }
+}

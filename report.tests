@@ -1,0 +1,89 @@
+import ./network { Network, deer, empty, lynx, plan_of, unreadable }
+
+fn exactly(value: F64) -> Estimate {
+  Estimate { value, standard_error: 0.0, low: value, high: value }
+}
+
+// 60 photos. No lynx was predicted, and the boar that were predicted aren't there.
+fn mixed_network(blurred: Verdict = unreadable) -> Network {
+  var network = Network {}
+  network.add("ridge", :animal("deer"), [(12, deer), (3, lynx), (1, empty), (4, blurred)])
+  network.add("ridge", :no_animal, [(22, empty), (10, deer), (6, blurred)])
+  network.add("river", :animal("boar"), [(2, deer)])
+  network
+}
+
+test "checking every photo gives the true counts" (seed: u64) {
+  report = mixed_network().survey(plan_of(60, 2, 3, seed))
+
+  expect report.photos == 60 and report.accuracy == exactly(34.0 / 50.0)
+  expect report.species.keys() == ["boar", "deer", "lynx"]
+  expect report.species["boar"]
+    == LabelCount { predicted: 2, confirmed: 0, corrected: exactly(0.0), accuracy: exactly(0.0) }
+  expect report.species["deer"] == LabelCount {
+    predicted: 20,
+    confirmed: 24,
+    corrected: exactly(24.0),
+    accuracy: exactly(0.75),
+  }
+
+  expect report.species["lynx"]
+    == LabelCount { predicted: 0, confirmed: 3, corrected: exactly(3.0), accuracy: none }
+  expect report.no_animal.corrected == exactly(23.0)
+  expect report.no_animal.accuracy == exactly(22.0 / 32.0)
+  expect report.unreadable == UnreadableCount { confirmed: 10, corrected: exactly(10.0) }
+  expect report.groups.map(group => (group.photos, group.pilot_checks, group.follow_up_checks))
+    == [(38, 2, 36), (20, 2, 18), (2, 2, 0)]
+}
+
+test "unreadable photos say nothing about whether there was an animal" {
+  var network = Network {}
+  network.add("fogged", :no_animal, [(500, unreadable)])
+  report = network.survey(plan_of(20, 5, 6))
+
+  expect report.unreadable.confirmed == 20 and report.unreadable.corrected.value == 500.0
+  expect report.no_animal.confirmed == 0 and report.no_animal.corrected.value == 0.0
+  expect report.accuracy is none and report.no_animal.accuracy is none
+}
+
+type Budget = Int where 8 <= it <= 60
+
+test "the counts are the same if the unreadable photos turn out to be foxes" (
+  budget: Budget,
+  seed: u64,
+) {
+  plan = plan_of(budget, 2, 3, seed)
+  report = mixed_network().survey(plan)
+  with_foxes = mixed_network(blurred: :shows(:animal("fox"))).survey(plan)
+
+  expect report.no_animal.corrected == with_foxes.no_animal.corrected
+  for name, count in report.species { expect count.corrected == with_foxes.species[name].corrected }
+  if with_foxes.species.get("fox") is some(foxes) {
+    expect report.unreadable.corrected == foxes.corrected
+  }
+}
+
+test "the counts add up to the photos, and the checks to the budget" (budget: Budget, seed: u64) {
+  report = mixed_network().survey(plan_of(budget, each(1, 2), 3, seed))
+
+  var photos = report.no_animal.corrected.value + report.unreadable.corrected.value
+  for _, count in report.species {
+    photos += count.corrected.value
+    expect F64(count.confirmed) <= count.corrected.low <= count.corrected.value
+    expect (count.corrected.low == count.corrected.high) == (budget == 60)
+  }
+
+  expect (photos - 60.0).abs() < 1e-9
+  expect report.groups.sum(group => group.pilot_checks + group.follow_up_checks) == budget
+}
+
+test "the pilot's verdicts don't change how many photos it stands for" {
+  var network = Network {}
+  network.add("clear", :animal("deer"), [(100, deer)])
+  network.add("murky", :animal("deer"), [(50, deer), (50, lynx)])
+  reports = List.filled_by(20, seed => network.survey(plan_of(40, 4, 5, u64(seed))))
+
+  // By size alone each group would get 20 checks, of which the pilot is a fifth.
+  expect reports.all(report => report.groups.map(group => group.pilot_covers) == [20, 20])
+  expect Set.of(reports.map(report => report.groups[0].follow_up_checks)).size > 1
+}
