@@ -1,0 +1,55 @@
+// Repeats a survey with many seeds, and compares its estimates with the truth.
+
+import ./estimate { Estimate }
+import ./network { Network, deer, empty, lynx, plan_of, unreadable }
+
+// Many groups with a few mistakes in each, where pooling the rounds would overrate the labels. Two
+// thirds of the lynx are among the photos that were labeled empty, where most surveys miss them.
+fn twenty_sites() -> Network {
+  var network = Network {}
+  for site in 0..20 {
+    network.add("{site}", :animal("deer"), [(180, deer), (16, empty), (4, unreadable)])
+    network.add("{site}", :no_animal, [(360, empty), (27, deer), (1, lynx), (12, unreadable)])
+  }
+
+  network.add("den", :animal("lynx"), [(10, lynx)])
+  network
+}
+
+fn expect_calibrated(estimates: [Estimate], truth: F64) {
+  runs = F64(estimates.size)
+  var mean = 0.0, squared_error = 0.0, reported_variance = 0.0
+  for estimate in estimates {
+    mean += estimate.value / runs
+    squared_error += (estimate.value - truth).powi(2) / runs
+    reported_variance += estimate.standard_error.powi(2) / runs
+  }
+
+  // The mean is within what chance allows, and the standard errors are as large as the real errors.
+  expect (mean - truth).abs() < 4.0 * (squared_error / runs).sqrt()
+  expect 0.9 < (reported_variance / squared_error).sqrt() < 1.1
+
+  covering = estimates.count(estimate => estimate.low <= truth <= estimate.high)
+  expect F64(covering) >= 0.95 * runs
+}
+
+test "estimates are unbiased, and at least 95% of their intervals hold the truth" {
+  network = twenty_sites()
+  (pilot, minimum) = each((1, 2), (2, 3), (4, 6))
+  reports = List.filled_by(1000, seed => network.survey(plan_of(400, pilot, minimum, u64(seed))))
+
+  accuracies = reports.map(report => report.accuracy else panic("most photos are readable"))
+  expect_calibrated(accuracies, 10_810.0 / 11_690.0)
+  expect_calibrated(reports.map(report => report.species["deer"].corrected), 4140.0)
+  expect_calibrated(reports.map(report => report.species["lynx"].corrected), 30.0)
+  expect_calibrated(reports.map(report => report.no_animal.corrected), 7520.0)
+  expect_calibrated(reports.map(report => report.unreadable.corrected), 320.0)
+}
+
+test "a common species' interval isn't much wider than its standard error calls for" {
+  network = twenty_sites()
+  count = network.survey(plan_of(2000, 10, 12, u64(each(0..10)))).species["deer"].corrected
+
+  // A normal interval is 3.92 standard errors wide.
+  expect 3.92 < (count.high - count.low) / count.standard_error < 4.6
+}
