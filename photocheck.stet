@@ -6,7 +6,7 @@
 import ./catalog { Catalog, PhotoId }
 import ./plan { Plan, Refusal, variability }
 import ./report { Report, summarize }
-import ./sampler { BadVerdict, Draw, Sampler, Verdict, adds_draws, drawn_from }
+import ./sampler { BadVerdict, Draw, Round, Sampler, Verdict, adds_draws, drawn_from }
 
 // The last round that was requested.
 type Stage = not_started | pilot | follow_up
@@ -27,6 +27,13 @@ Unfinished is Shown {
   fn text(self) -> Text {
     "the survey has {@checks_left.with_noun("check", "checks")} to go"
   }
+}
+
+// The saved draws aren't the ones that this catalog and plan lead to.
+pub data RecordMismatch {}
+
+RecordMismatch is Shown {
+  fn text(self) -> Text { "the saved draws don't come from this catalog and plan" }
 }
 
 // A stratified sample that's being checked. It doesn't see photos that are added to its catalog
@@ -60,6 +67,37 @@ export fn Survey.new(catalog: Catalog, plan: Plan) -> Survey fails Refusal {
   sampler = Sampler.new(catalog, plan.seed)
   plan.check_budget(sampler.sizes())
   Survey { plan, sampler, stage: :not_started }
+}
+
+// Rebuilds a survey from what its `draws` returned, in any order, and from the same photos and
+// plan. Draws that had no verdict can still be given one, and aren't requested again.
+export fn Survey.resume(catalog: Catalog, plan: Plan, saved: [Draw]) -> Survey
+    fails Refusal | RecordMismatch {
+  claim if succeeds {
+    result.plan == plan and is_permutation(result.draws(), saved)
+  }
+
+  var survey = Survey.new(catalog, plan)
+  for round in Round.all {
+    survey.replay(saved.filter(draw => draw.round == round)) catch _ { fail RecordMismatch {} }
+  }
+
+  if survey.draws().sorted_by(draw => draw.photo) != saved.sorted_by(draw => draw.photo) {
+    fail RecordMismatch {}
+  }
+
+  survey
+}
+
+// Draws the next round again, if any of it was saved, and gives it its verdicts.
+fn Survey.replay(edit self, round: [Draw]) {
+  claim @plan == old @plan
+
+  if round.is_empty() { return }
+  _ = @next_round()
+  for draw in round {
+    if draw.verdict is some(verdict) { @record(draw.photo, verdict) }
+  }
 }
 
 // Returns the photos to check next: first the pilot, then the follow-up, and after that none. They
@@ -122,7 +160,7 @@ export fn Survey.record(edit self, photo: PhotoId, verdict: Verdict) fails BadVe
   @sampler.record(photo, verdict)
 }
 
-// Returns every draw so far, with its verdict if it has one.
+// Returns every draw so far, with its verdict if it has one. Save these to be able to `resume`.
 export fn Survey.draws(self) -> List<Draw> {
   claim result.size == @sampler.draws.size
   claim every draw in result { @sampler.draws.get(draw.photo) == draw }

@@ -103,3 +103,40 @@ test "there's no report until the last verdict is in" {
 
   expect checks_left == 0 and survey.report().draws == survey.draws()
 }
+
+test "a survey that's resumed after every verdict ends as if it had never stopped" (seed: u64) {
+  network = clear_and_murky()
+  plan = plan_of(12, 3, 4, seed)
+  var survey = Survey.resume(network.catalog, plan, []), requested = List<PhotoId>()
+  while survey.next_round() is some(photos) {
+    requested.extend(photos)
+    for photo in photos {
+      survey = Survey.resume(network.catalog, plan, survey.draws())
+      survey.record(photo, network.truth[Int(photo)])
+    }
+
+    survey = Survey.resume(network.catalog, plan, survey.draws().reversed())
+  }
+
+  expect requested.size == 12 and Set.of(requested).size == 12
+  expect survey.report() == network.survey(plan)
+}
+
+test "a record that's damaged, or from another survey, is refused" {
+  network = clear_and_murky()
+  plan = plan_of(12, 3, 4)
+  saved = network.survey(plan).draws
+  damaged = each(
+    saved[1..] + [],
+    saved[..11] + [],
+    saved + [saved[11]],
+    [Draw { ..saved[0], verdict: none }] + saved[1..],
+    [Draw { ..saved[0], group: 1 }] + saved[1..],
+    saved[..11] + [Draw { ..saved[11], photo: 5000 }],
+    saved[..10] + [Draw { ..saved[10], verdict: none }, Draw { ..saved[10], verdict: none }],
+    network.survey(plan_of(12, 3, 4, seed: 2)).draws,
+    network.survey(plan_of(13, 3, 4)).draws,
+  )
+
+  expect Survey.resume(network.catalog, plan, damaged) fails RecordMismatch {}
+}
