@@ -1,0 +1,27 @@
+//! A small caller of photocheck, with a made-up camera network to try it on.
+
+pub mod network;
+
+use std::error::Error;
+use stet_photocheck::{Catalog, Photo, Plan, Report, Survey, Verdict};
+
+/// Runs a whole survey, and calls `ask_volunteer` for each photo that the library requests.
+pub fn run_survey(
+    photos: impl IntoIterator<Item = Photo>,
+    plan: &Plan,
+    mut ask_volunteer: impl FnMut(u64) -> Verdict,
+) -> Result<Report, Box<dyn Error>> {
+    let mut catalog = Catalog::new()?;
+    for photo in photos {
+        catalog.add(&photo)?;
+    }
+
+    let mut survey = Survey::new(&catalog, plan)?;
+    while let Some(requested) = survey.next_round()? {
+        for id in requested {
+            survey.record(id, &ask_volunteer(id))?;
+        }
+    }
+
+    Ok(survey.report()?)
+}

@@ -1,0 +1,145 @@
+use camera_traps::{network, run_survey};
+use std::{collections::HashSet, sync::Mutex, thread};
+use stet_photocheck::stet::{Error, ErrorKind};
+use stet_photocheck::{BadVerdict, Catalog, Label, Photo, Plan, Refusal, Survey, Verdict};
+
+const PLAN: Plan = Plan {
+    budget: 3000,
+    pilot_per_group: 4,
+    minimum_per_group: 6,
+    seed: 7,
+};
+
+fn photos() -> impl DoubleEndedIterator<Item = Photo> {
+    (0..50_000).map(network::photo)
+}
+
+fn catalog_of(photos: impl Iterator<Item = Photo>) -> Catalog {
+    let mut catalog = Catalog::new().unwrap();
+    photos.for_each(|photo| catalog.add(&photo).unwrap());
+    catalog
+}
+
+#[test]
+fn volunteers_are_asked_for_exactly_the_budget_and_never_twice() {
+    let mut asked = HashSet::new();
+    let report = run_survey(photos(), &PLAN, |id| {
+        assert!(asked.insert(id), "photo {id} was requested twice");
+        network::verdict(id)
+    })
+    .unwrap();
+
+    assert_eq!((asked.len(), report.draws.len()), (3000, 3000));
+    let mut checks = vec![0; report.groups.len()];
+    for draw in &report.draws {
+        let (photo, key) = (network::photo(draw.photo), &report.groups[draw.group].key);
+        assert!(asked.contains(&draw.photo));
+        assert_eq!(draw.verdict, Some(network::verdict(draw.photo)));
+        assert_eq!((&photo.site, &photo.lighting), (&key.site, &key.lighting));
+        assert_eq!(photo.predicted, key.predicted);
+        checks[draw.group] += 1;
+    }
+
+    for (group, checks) in report.groups.iter().zip(checks) {
+        assert_eq!(checks, group.pilot_checks + group.follow_up_checks);
+        assert!(checks >= group.photos.min(6));
+    }
+}
+
+#[test]
+fn a_refusal_names_the_smallest_budget_that_works() {
+    let catalog = catalog_of(photos());
+    let start = |budget| Survey::new(&catalog, &Plan { budget, ..PLAN });
+
+    let Err(Error::Failed(Refusal::BudgetTooSmall { needed })) = start(100) else {
+        panic!("100 checks can't cover the groups");
+    };
+    assert!(start(needed).is_ok());
+    assert!(matches!(
+        start(needed - 1),
+        Err(Error::Failed(Refusal::BudgetTooSmall { .. }))
+    ));
+}
+
+#[test]
+fn bad_arguments_are_rejected_and_cost_no_verdicts() {
+    let catalog = catalog_of(photos());
+    for pilot_per_group in [0, PLAN.minimum_per_group] {
+        let result = Survey::new(
+            &catalog,
+            &Plan {
+                pilot_per_group,
+                ..PLAN
+            },
+        );
+        assert!(matches!(result, Err(Error::Call(e)) if e.kind == ErrorKind::InvalidArgument));
+    }
+
+    let mut survey = Survey::new(&catalog, &PLAN).unwrap();
+    let pilot = survey.next_round().unwrap().unwrap();
+    survey.record(pilot[0], &Verdict::Unreadable).unwrap();
+    let before = survey.draws().unwrap();
+
+    let result = survey.record(pilot[1], &Verdict::Shows(Label::Animal(" ".into())));
+    assert!(matches!(result, Err(Error::Call(e)) if e.kind == ErrorKind::InvalidArgument));
+    let result = survey.record(u64::MAX, &Verdict::Unreadable);
+    assert!(matches!(
+        result,
+        Err(Error::Failed(BadVerdict::NotRequested(u64::MAX)))
+    ));
+    assert_eq!(survey.draws().unwrap(), before);
+}
+
+#[test]
+fn volunteers_who_answer_at_the_same_time_get_one_verdict_in_for_each_photo() {
+    let survey = Mutex::new(Survey::new(&catalog_of(photos()), &PLAN).unwrap());
+    let next_round = || survey.lock().unwrap().next_round().unwrap();
+    let accepted = Mutex::new(0);
+
+    while let Some(requested) = next_round() {
+        let answer_all = || {
+            for &id in &requested {
+                let result = survey.lock().unwrap().record(id, &network::verdict(id));
+                match result {
+                    Ok(()) => *accepted.lock().unwrap() += 1,
+                    Err(Error::Failed(BadVerdict::AlreadyAnswered(_))) => {}
+                    Err(error) => panic!("{error}"),
+                }
+            }
+        };
+        thread::scope(|scope| {
+            for _ in 0..4 {
+                scope.spawn(answer_all);
+            }
+        });
+    }
+
+    assert_eq!(accepted.into_inner().unwrap(), PLAN.budget);
+    let report = survey.into_inner().unwrap().report().unwrap();
+    assert_eq!(
+        report,
+        run_survey(photos(), &PLAN, network::verdict).unwrap()
+    );
+}
+
+#[test]
+fn a_restart_carries_on_with_the_photos_that_have_no_verdict() {
+    let mut survey = Survey::new(&catalog_of(photos()), &PLAN).unwrap();
+    for id in survey.next_round().unwrap().unwrap().into_iter().take(100) {
+        survey.record(id, &network::verdict(id)).unwrap();
+    }
+    let saved = survey.draws().unwrap();
+
+    let mut survey = Survey::resume(&catalog_of(photos().rev()), &PLAN, &saved).unwrap();
+    for draw in saved.iter().filter(|draw| draw.verdict.is_none()) {
+        survey
+            .record(draw.photo, &network::verdict(draw.photo))
+            .unwrap();
+    }
+    for id in survey.next_round().unwrap().unwrap() {
+        survey.record(id, &network::verdict(id)).unwrap();
+    }
+
+    let uninterrupted = run_survey(photos(), &PLAN, network::verdict).unwrap();
+    assert_eq!(survey.report().unwrap(), uninterrupted);
+}
