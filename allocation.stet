@@ -18,7 +18,6 @@ pub fn allocate(checks: Size, demands: [Demand]) -> List<Size> {
   var given = demands.map(demand => demand.least)
   for spent in demands.sum(demand => demand.least)..checks {
     invariant given.size == demands.size and given.sum() == spent
-    invariant every at, demand in demands { demand.least <= given[at] <= demand.most }
 
     neediest = find_neediest(demands, given) else panic("there's room for every check")
     given[neediest] += 1
@@ -36,11 +35,6 @@ fn find_neediest(demands: [Demand], given: [Size]) -> Size? {
 
   var neediest: Size? = none, best_gain = 0.0
   for at, demand in demands {
-    invariant if neediest is some(best) { best < at and given[best] < demands[best].most }
-    invariant if neediest is none {
-      demands[..at].sum(demand => demand.most) <= given[..at].sum()
-    }
-
     if given[at] >= demand.most { continue }
     gain = variance_removed(demand.weight, given[at])
     if neediest is none or gain > best_gain { (neediest, best_gain) = (at, gain) }

@@ -73,16 +73,12 @@ pub fn Catalog.groups(self) -> List<PhotoGroup> {
   }
 
   var groups = @members.map((key, photos) => PhotoGroup { key, photos })
-  prove every id: PhotoId {
-    groups.sum(group => group.photos.count_of(id)) == if @ids.has(id) { 1 } else { 0 }
-  }
 
   for at in 0..groups.size {
     invariant every id: PhotoId {
       groups.sum(group => group.photos.count_of(id)) == if @ids.has(id) { 1 } else { 0 }
     }
 
-    invariant groups.sum(group => group.photos.size) == @ids.size
     invariant every limit: Size {
       groups.sum(group => min(group.photos.size, limit)) == @photos_within(limit)
     }

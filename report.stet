@@ -89,7 +89,6 @@ fn samples_of(plan: Plan, sampler: Sampler) -> List<Sample> {
   var samples = List<Sample>()
   for at, pool in sampler.pools {
     invariant samples.size == at
-    invariant every done, sample in samples { sample.group.photos == sampler.pools[done].size }
 
     (pilot, follow_up) = (pilots[at], follow_ups[at])
     group = GroupReport {

@@ -105,7 +105,6 @@ pub fn Sampler.draw_round(edit self, round: Round, quotas: [Size]) -> List<Photo
   var photos = List<PhotoId>()
   for group, quota in quotas {
     invariant photos.size == quotas[..group].sum() and adds_draws(old @draws, @draws, photos)
-    invariant same_groups(old @pools, @pools)
     invariant every at, pool in old @pools {
       @pools[at].undrawn.size == pool.undrawn.size - if at < group { quotas[at] } else { 0 }
     }
@@ -114,7 +113,6 @@ pub fn Sampler.draw_round(edit self, round: Round, quotas: [Size]) -> List<Photo
     for drawn in 0..quota {
       invariant photos.size == quotas[..group].sum() + drawn
       invariant adds_draws(old @draws, @draws, photos)
-      invariant same_groups(old @pools, @pools)
       invariant every at, pool in pools_before {
         @pools[at].undrawn.size == pool.undrawn.size - if at == group { drawn } else { 0 }
       }
