@@ -20,3 +20,20 @@
 5. Every draw is in the record, and a verdict that was given is never lost or changed.
 6. The corrected counts add up to the number of photos, and lean neither high nor low.
 7. A count is never shown as certain while there are unchecked photos that could change it.
+
+## Other rules
+
+- An unreadable photo uses up its check, and isn't replaced by another.
+- Accuracy is a share of the readable photos. It's unknown if none of the checks was readable.
+- The minimum counts the pilot, and has to be larger than it. The pilot is at least 1.
+- Sites, lighting and species are the caller's own words, compared exactly. A volunteer may name a
+  species that was never predicted, but not a blank one.
+- A species that was neither predicted nor seen has no row in the report.
+- A second photo with the same id is refused.
+- The draws depend on the seed, the plan, the photos and the pilot's verdicts, and not on the order
+  in which photos were added or verdicts came in.
+- The follow-up isn't drawn until every pilot photo has a verdict, and there's no report until every
+  check has one. A photo that's been lost has to be recorded as unreadable.
+- A pilot whose verdicts all agree still counts as a little variable.
+- Rule 6 has one exception. If the follow-up takes nearly all of a group, the pilot's share of it
+  shrinks to make room, and that group's estimate can lean slightly until it's checked in full.

@@ -1,4 +1,108 @@
 # photocheck
 
 A library for Rust programs. It chooses which automatically labeled wildlife photos a volunteer
-should check, and estimates from the verdicts how often the labels are right.
+should check, and estimates from the verdicts how often the labels are right. It returns corrected
+photo counts per species with approximate 95% intervals, and a record of every draw. Your program
+keeps the images and asks the volunteers.
+
+## Try it
+
+Build the crate, and run the small caller in hosts/rust on a made-up network of five million photos
+with 5,000 checks. That takes about 3 seconds and 270 MB.
+
+```sh
+stet release --lib rust photocheck.stet -o dist/rust
+cargo run --release --manifest-path hosts/rust/Cargo.toml -- 5000000 5000
+```
+
+```text
+5000 checks of 5000000 photos in 240 groups
+labels that are right: 95.4% (94.8 to 96.0)
+
+            predicted  corrected        95% interval     truth  label is right
+boar           592403     633451    614876 to 652505    631253  100.0% (99.3 to 100.0)
+deer          1229279    1219515  1192211 to 1247007   1214054  94.9% (93.4 to 96.1)
+fox            341692     307301    292471 to 323034    316274  87.8% (84.4 to 91.2)
+lynx            22963      25551      21407 to 32691     24524  100.0% (98.1 to 100.0)
+no animal     2813663    2675006  2640994 to 2708833   2663966  95.5% (94.6 to 96.3)
+unreadable                139176    114057 to 164604    149929
+```
+
+## Use it
+
+Add `stet_photocheck = { path = "dist/rust" }` to your dependencies. `cargo doc` describes each type.
+
+```rust
+use stet_photocheck::{Catalog, Label, Photo, Plan, Survey, Verdict};
+
+fn main() -> Result<(), Box<dyn std::error::Error>> {
+    let mut catalog = Catalog::new()?;
+    for id in 0..10_000 {
+        let lighting = if id < 6_000 { "day" } else { "night" }.into();
+        let predicted = Label::Animal("deer".into());
+        catalog.add(&Photo { id, site: "ridge".into(), lighting, predicted })?;
+    }
+
+    let plan = Plan { budget: 300, pilot_per_group: 10, minimum_per_group: 20, seed: 2027 };
+    let mut survey = Survey::new(&catalog, &plan)?;
+    while let Some(photos) = survey.next_round()? {
+        for id in photos {
+            survey.record(id, &ask_volunteer(id))?;
+        }
+    }
+
+    let deer = survey.report()?.species["deer"].corrected;
+    println!("{:.0} deer photos ({:.0} to {:.0})", deer.value, deer.low, deer.high);
+    Ok(())
+}
+
+// Yours would show the photo to a person.
+fn ask_volunteer(id: u64) -> Verdict {
+    match id % 20 {
+        0 => Verdict::Unreadable,
+        1 => Verdict::Shows(Label::NoAnimal),
+        _ => Verdict::Shows(Label::Animal("deer".into())),
+    }
+}
+```
+
+A round's photos can go to many volunteers at once, and be answered in any order.
+
+To survive a restart, save `survey.draws()` after each `next_round`, before you hand its photos out,
+and keep the verdicts in it up to date. `Survey::resume(&catalog, &plan, &saved)` then carries on.
+The saved draws that have no verdict are the ones still to answer.
+
+## How it works
+
+1. Photos are grouped by site, lighting and predicted species. "No animal" is a prediction too.
+2. The pilot draws the same number of photos at random from each group.
+3. The follow-up divides the rest of the budget in proportion to each group's size times the
+   variability of its pilot's verdicts, with no group below its minimum or above its size.
+4. Each round's verdicts are scaled up to a share of the group that doesn't depend on them. Simply
+   pooling the rounds would make the labels look better than they are.
+
+The intervals allow for mistakes that the sample missed, so they err on the wide side, most of all
+for rare species and small budgets. They cover only the luck of the draw: volunteers are taken to be
+right.
+
+## What's proved
+
+- A survey never requests a photo twice, and each photo that it requests goes in the record.
+- A budget is accepted exactly when there are photos, it covers every group's minimum, and it's no
+  more than the number of photos. A group smaller than the minimum needs only its own photos.
+- A report has exactly the budget's number of draws, and lists at least the minimum under every
+  group. That each photo is put in the right group is only tested.
+- A requested photo takes its first verdict. Any other is refused, and changes nothing.
+- The numbers of checks that a report gives as unreadable and as "no animal" are those of just the
+  draws with that verdict. When a round's verdicts are tallied, an unreadable photo counts toward no
+  label, and makes none right or wrong. Turning the tallies into estimates is only tested.
+
+## What's only tested, or checked at run time
+
+- Draws are evenly random, and the follow-up goes by size and variability.
+- The corrected counts add up to the number of photos, and are exact if every photo is checked.
+- Over thousands of simulated surveys, the estimates show no bias, their standard errors match the
+  real errors, and at least 95% of their intervals hold the truth.
+- `resume` checks on every call that the rebuilt survey has exactly the saved draws. That it accepts
+  a good record is tested.
+- The Rust caller is tested, with several volunteers at once and at full size, by test/hosts.sh.
