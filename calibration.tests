@@ -16,6 +16,8 @@ fn twenty_sites() -> Network {
   network
 }
 
+fn known(accuracy: Estimate?) -> Estimate { accuracy else panic("most photos are readable") }
+
 fn expect_calibrated(estimates: [Estimate], truth: F64) {
   runs = F64(estimates.size)
   var mean = 0.0, squared_error = 0.0, reported_variance = 0.0
@@ -38,8 +40,9 @@ test "estimates are unbiased, and at least 95% of their intervals hold the truth
   (pilot, minimum) = each((1, 2), (2, 3), (4, 6))
   reports = List.filled_by(1000, seed => network.survey(plan_of(400, pilot, minimum, u64(seed))))
 
-  accuracies = reports.map(report => report.accuracy else panic("most photos are readable"))
-  expect_calibrated(accuracies, 10_810.0 / 11_690.0)
+  expect_calibrated(reports.map(report => known(report.accuracy)), 10_810.0 / 11_690.0)
+  expect_calibrated(reports.map(report => known(report.species["deer"].accuracy)), 180.0 / 196.0)
+  expect_calibrated(reports.map(report => known(report.no_animal.accuracy)), 360.0 / 388.0)
   expect_calibrated(reports.map(report => report.species["deer"].corrected), 4140.0)
   expect_calibrated(reports.map(report => report.species["lynx"].corrected), 30.0)
   expect_calibrated(reports.map(report => report.no_animal.corrected), 7520.0)

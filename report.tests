@@ -87,3 +87,91 @@ test "the pilot's verdicts don't change how many photos it stands for" {
   expect reports.all(report => report.groups.map(group => group.pilot_covers) == [20, 20])
   expect Set.of(reports.map(report => report.groups[0].follow_up_checks)).size > 1
 }
+
+test "a label's photos and accuracy come from all of its groups, each by its size" (seed: u64) {
+  // Each group's verdicts are all alike, so the answers don't depend on the draw.
+  var network = Network {}
+  network.add("bog", :animal("deer"), [(50, lynx)])
+  network.add("bog", :no_animal, [(100, empty)])
+  network.add("ridge", :animal("deer"), [(350, deer)])
+  network.add("ridge", :no_animal, [(300, deer)])
+  network.add("river", :animal("deer"), [(100, unreadable)])
+  report = network.survey(plan_of(30, 4, 6, seed))
+
+  expect report.species["deer"].predicted == 500 and report.no_animal.predicted == 400
+  expect report.species["deer"].accuracy?.value == 350.0 / 400.0
+  expect report.no_animal.accuracy?.value == 100.0 / 400.0
+  expect report.accuracy?.value == 450.0 / 800.0
+}
+
+// A plain model of the estimates, which works from the record, a draw at a time. It returns how
+// many photos the chosen draws stand for.
+fn photos_behind(report: Report, is_chosen: fn(Draw) -> Bool) -> F64 {
+  var photos = 0.0
+  for draw in report.draws.filter(is_chosen) {
+    group = report.groups[draw.group]
+    covered = match draw.round {
+      :pilot => group.pilot_covers
+      :follow_up => group.photos - group.pilot_covers
+    }
+
+    alike = report.draws.count(other => other.group == draw.group and other.round == draw.round)
+    photos += F64(covered) / F64(alike)
+  }
+
+  photos
+}
+
+fn expect_ratio(share: Estimate?, part: F64, whole: F64) {
+  expect (share is none) == (whole == 0.0)
+  if share is some(estimate) { expect (estimate.value - part / whole).abs() < 1e-9 }
+}
+
+// With so few choices, a label is usually predicted in several groups.
+type Pick = Int where 0 <= it <= 2
+type Batches = List<(Pick, Pick, Pick, Pick, Pick)> where 1 <= it.size <= 8
+
+test "every number in a report agrees with a plain model" (batches: Batches, seed: u64) {
+  labels: List<Label> = [:no_animal, :animal("deer"), :animal("lynx")]
+  var network = Network {}, predicted = List<Label>()
+  for (site, label, shown, more, blurred) in batches {
+    verdicts = [(1 + 4 * more, Verdict.shows(labels[shown])), (more, deer), (blurred, unreadable)]
+    network.add("{site}", labels[label], verdicts)
+    predicted.grow_to(network.truth.size, labels[label])
+  }
+
+  needed = network.catalog.members.values().sum(photos => min(photos.size, 3))
+  budget = needed + (predicted.size - needed) * each(0, 1, 3, 4) / 4
+  report = network.survey(plan_of(budget, 2, 3, seed))
+
+  readable = photos_behind(report, draw => draw.verdict != unreadable)
+  right = photos_behind(report, draw => draw.verdict == :shows(predicted[Int(draw.photo)]))
+  expect report.photos == predicted.size
+  expect_ratio(report.accuracy, right, readable)
+  expect (report.unreadable.corrected.value + readable - F64(predicted.size)).abs() < 1e-9
+
+  for label in labels {
+    row: LabelCount? = match label {
+      :no_animal => report.no_animal
+      :animal(name) => report.species.get(name)
+    }
+
+    confirmed = report.draws.count(draw => network.truth[Int(draw.photo)] == :shows(label))
+    expect (row is not none) == (label is :no_animal or predicted.has(label) or confirmed > 0)
+    count = row else continue
+
+    shown = photos_behind(report, draw => draw.verdict == :shows(label))
+    expect count.predicted == predicted.count(other => other == label)
+    expect count.confirmed == confirmed and (count.corrected.value - shown).abs() < 1e-9
+
+    labeled_right = photos_behind(report, draw => {
+      predicted[Int(draw.photo)] == label and draw.verdict == :shows(label)
+    })
+
+    labeled_readable = photos_behind(report, draw => {
+      predicted[Int(draw.photo)] == label and draw.verdict != unreadable
+    })
+
+    expect_ratio(count.accuracy, labeled_right, labeled_readable)
+  }
+}
