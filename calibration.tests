@@ -30,9 +30,12 @@ fn expect_calibrated(estimates: [Estimate], truth: F64) {
   // The mean is within what chance allows, and the standard errors are as large as the real errors.
   expect (mean - truth).abs() < 4.0 * (squared_error / runs).sqrt()
   expect 0.9 < (reported_variance / squared_error).sqrt() < 1.1
+  expect_covered(estimates, truth)
+}
 
+fn expect_covered(estimates: [Estimate], truth: F64) {
   covering = estimates.count(estimate => estimate.low <= truth <= estimate.high)
-  expect F64(covering) >= 0.95 * runs
+  expect covering * 100 >= 95 * estimates.size
 }
 
 test "estimates are unbiased, and at least 95% of their intervals hold the truth" {
@@ -55,4 +58,25 @@ test "a common species' interval isn't much wider than its standard error calls 
 
   // A normal interval is 3.92 standard errors wide.
   expect 3.92 < (count.high - count.low) / count.standard_error < 4.6
+}
+
+test "an accuracy's interval isn't much wider than its standard error calls for" {
+  report = twenty_sites().survey(plan_of(2000, 10, 12, u64(each(0..10))))
+  for accuracy in [report.accuracy, report.species["deer"].accuracy, report.no_animal.accuracy] {
+    share = known(accuracy)
+    expect 1.95 < (share.value - share.low) / share.standard_error < 2.4
+    expect 1.95 < (share.high - share.value) / share.standard_error < 2.4
+  }
+}
+
+test "intervals hold the truth when mistakes are so rare that the checks often all agree" {
+  var network = Network {}
+  mistakes = each(10, 30, 60)
+  network.add("ridge", :animal("deer"), [(2000 - mistakes, deer), (mistakes, empty)])
+  reports = List.filled_by(300, seed => network.survey(plan_of(80, 10, 11, u64(seed))))
+  truth = F64(2000 - mistakes)
+
+  expect reports.count(report => report.no_animal.confirmed == 0) > 15
+  expect_covered(reports.map(report => report.species["deer"].corrected), truth)
+  expect_covered(reports.map(report => known(report.accuracy)), truth / 2000.0)
 }

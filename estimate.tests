@@ -27,6 +27,86 @@ test "what was never seen may still be there" {
   expect count.value == 0.0 and count.low == 0.0 and 3620.0 < count.high < 3900.0
 }
 
+// One group, in which each check stands for `weight` photos.
+fn evenly(pilot: Tally, follow_up: Tally, weight: Size = 1000) -> Stratum {
+  size = (pilot.checks() + follow_up.checks()) * weight
+  Stratum { size, pilot_covers: pilot.checks() * weight, pilot, follow_up }
+}
+
+fn share_of(strata: [Stratum]) -> Estimate {
+  estimate_share(strata) else panic("some were readable")
+}
+
+test "where every check agreed, the low end allows for mistakes that were missed" {
+  strata = [evenly(tally(10, 0), tally(90, 0))]
+  (count, share) = (estimate_count(strata), share_of(strata))
+
+  // The exact binomial limit for 100 of 100 is 96.38%.
+  expect count.value == 100_000.0 and count.high == 100_000.0 and 96_100.0 < count.low < 96_380.0
+  expect share.value == 1.0 and share.high == 1.0 and 0.961 < share.low < 0.9638
+}
+
+test "a share's interval is close to the exact binomial one" {
+  // These are Clopper and Pearson's limits for so many hits in 100.
+  (hits, low, high) = each(
+    (0, 0.0, 0.0362),
+    (10, 0.0490, 0.1762),
+    (30, 0.2124, 0.3998),
+    (70, 0.6002, 0.7876),
+    (90, 0.8238, 0.9510),
+  )
+
+  // Checks that are left out make no difference.
+  half = tally(hits / 2, 50 - hits / 2, each(0, 50))
+  share = share_of([evenly(half, half)])
+  expect (share.low - low).abs() < 0.015 and (share.high - high).abs() < 0.015
+}
+
+test "the allowance for what was missed comes from the most thinly checked round" {
+  (agreed, few) = (tally(50, 0), tally(5, 0))
+  thick = evenly(agreed, agreed, weight: 11)
+  thin = each(
+    Stratum { size: 5555, pilot_covers: 5005, pilot: few, follow_up: agreed },
+    Stratum { size: 5555, pilot_covers: 550, pilot: agreed, follow_up: few },
+  )
+
+  // One check stands for 1,000 unchecked photos there, and the allowance is 1.96² checks' worth.
+  count = estimate_count(each([thick, thin], [thin, thick]))
+  expect is_near(count.value - count.low, 3841.6)
+}
+
+test "a group with no hits doesn't lower the low end" {
+  common = evenly(tally(10, 0), tally(90, 0), weight: 10)
+  absent = evenly(tally(0, 2), tally(0, 2))
+  expect estimate_count([common, absent]).low == estimate_count([common]).low
+}
+
+test "a share can't pass what it would be if the unchecked photos were all hits, or all misses" {
+  share =
+    share_of([Stratum { size: 5, pilot_covers: 2, pilot: tally(1, 1), follow_up: tally(1, 0, 1) }])
+  expect share.low == 2.0 / 4.0 and share.high == 3.0 / 4.0
+}
+
+type Few = Int where 0 <= it <= 6
+type Rounds = List<(Few, Few, Few, Few)> where 1 <= it.size <= 6
+
+test "counting the misses instead gives the mirror image" (rounds: Rounds) {
+  var strata = List<Stratum>(), mirrored = List<Stratum>()
+  for (hits, misses, later_misses, weight) in rounds {
+    strata.push(evenly(tally(hits, misses + 1), tally(1, later_misses), 1 + weight * weight))
+    mirrored.push(evenly(tally(misses + 1, hits), tally(later_misses, 1), 1 + weight * weight))
+  }
+
+  photos = F64(strata.sum(stratum => stratum.size))
+  (count, rest) = (estimate_count(strata), estimate_count(mirrored))
+  expect is_near(count.low + rest.high, photos) and is_near(count.high + rest.low, photos)
+
+  // With nothing left out, a share is the count over the number of photos.
+  share = share_of(strata)
+  expect is_near(share.low * photos, count.low) and is_near(share.high * photos, count.high)
+  expect is_near(share.standard_error * photos, count.standard_error)
+}
+
 test "a share leaves out the checks that are neither hits nor misses" {
   some_readable = Stratum {
     size: 80,
