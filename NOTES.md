@@ -34,6 +34,8 @@
   in which photos were added or verdicts came in.
 - The follow-up isn't drawn until every pilot photo has a verdict, and there's no report until every
   check has one. A photo that's been lost has to be recorded as unreadable.
+- For rule 7, an interval reaches at least one whole photo to each side of its estimate, as far as
+  the unchecked photos allow.
 - A pilot whose verdicts all agree still counts as a little variable.
 - Rule 6 has one exception. If the follow-up takes nearly all of a group, the pilot's share of it
   shrinks to make room, and that group's estimate can lean slightly until it's checked in full.

@@ -65,9 +65,12 @@ pub fn estimate_share(strata: [Stratum]) -> Estimate? {
 // As in Wilson's interval, it uses the variance that there would be at the interval's end, by
 // solving margin² = z² (variance + step × margin). So a species that was never seen still gets an
 // upper limit, of about four checks' worth of photos.
+//
+// When few photos are left unchecked, that can be a fraction of one. But counts are whole numbers,
+// so an interval that narrow would show a count as certain.
 fn margin(variance: F64, step: F64) -> F64 {
   shift = z * z * step / 2.0
-  shift + (z * z * variance + shift * shift).sqrt()
+  max(shift + (z * z * variance + shift * shift).sqrt(), 1.0)
 }
 
 data Totals {

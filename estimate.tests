@@ -175,6 +175,7 @@ test "an interval holds its estimate, and is a point only if every photo was che
   count = estimate_count(strata)
   expect F64(seen) <= count.low <= count.value <= count.high <= F64(seen + unchecked)
   expect (count.low == count.high) == (unchecked == 0)
+  expect (count.low.ceil() < count.high.floor()) == (unchecked > 0)
   if estimate_share(strata) is some(share) {
     expect 0.0 <= share.low <= share.value <= share.high <= 1.0
     expect (share.low == share.high) == (unchecked == 0)

@@ -46,6 +46,17 @@ test "unreadable photos say nothing about whether there was an animal" {
   expect report.accuracy is none and report.no_animal.accuracy is none
 }
 
+test "the last unchecked photo could be anything" {
+  var network = Network {}
+  network.add("ridge", :animal("deer"), [(100, deer)])
+  report = network.survey(plan_of(99, 5, 6))
+
+  expect report.species["deer"].corrected == Estimate { ..exactly(100.0), low: 99.0 }
+  expect report.no_animal.corrected == Estimate { ..exactly(0.0), high: 1.0 }
+  expect report.unreadable.corrected == Estimate { ..exactly(0.0), high: 1.0 }
+  expect report.accuracy == Estimate { ..exactly(1.0), low: 0.99 }
+}
+
 type Budget = Int where 8 <= it <= 60
 
 test "the counts are the same if the unreadable photos turn out to be foxes" (
@@ -71,6 +82,7 @@ test "the counts add up to the photos, and the checks to the budget" (budget: Bu
     photos += count.corrected.value
     expect F64(count.confirmed) <= count.corrected.low <= count.corrected.value
     expect (count.corrected.low == count.corrected.high) == (budget == 60)
+    expect (count.corrected.low.ceil() < count.corrected.high.floor()) == (budget < 60)
   }
 
   expect (photos - 60.0).abs() < 1e-9
