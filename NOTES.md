@@ -10,6 +10,11 @@
   count is of the photos in which a volunteer could recognize it.
 - **What if there are more checks than photos?** They can't all be spent without asking twice, so
   that budget is refused, and the refusal says how many photos there are.
+- **Should the exception to rule 6 be removed?** It matters in surveys that check most of a group,
+  where a rare species can come out about 7% low. Stopping each follow-up at the photos that it
+  stands for would remove it. But a variable group would then get fewer checks than its size and
+  variability call for, and such a survey's saved draws wouldn't resume. So the draws are unchanged,
+  and the intervals allow for the lean.
 
 ## Rules that must always hold
 
@@ -37,5 +42,8 @@
 - For rule 7, an interval reaches at least one whole photo to each side of its estimate, as far as
   the unchecked photos allow.
 - A pilot whose verdicts all agree still counts as a little variable.
-- Rule 6 has one exception. If the follow-up takes nearly all of a group, the pilot's share of it
-  shrinks to make room, and that group's estimate can lean slightly until it's checked in full.
+- Rule 6 has one exception. A pilot stands for a fixed share of its group. If the follow-up has more
+  photos than that leaves, the pilot cedes just enough to make room, and the estimates can lean
+  toward the follow-up's verdicts. That takes a follow-up larger than the group would get by size
+  alone, and the pilot never cedes more photos than those extra checks. Each ceded photo moves a
+  count by at most one, and the interval is widened by as much as it moved.

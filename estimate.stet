@@ -22,9 +22,12 @@ pub data Tally { hits: Size, misses: Size, left_out: Size = 0 }
 // Both rounds in a group of `size` photos. The pilot stands for `pilot_covers` of them, and the
 // follow-up for the rest. Each round stands for at least its own photos, and only a group that the
 // pilot checked in full has no follow-up.
-pub data Stratum { size: Size, pilot_covers: Size, pilot: Tally, follow_up: Tally }
+//
+// `ceded` is how many more photos the pilot would stand for, if the follow-up had left room.
+pub data Stratum { size: Size, pilot_covers: Size, pilot: Tally, follow_up: Tally, ceded: Size = 0 }
   where 1 <= pilot.checks() <= pilot_covers <= size - follow_up.checks()
     and (follow_up.checks() >= 1 or pilot.checks() == size)
+    and ceded <= follow_up.checks()
 
 // 95% of a normal distribution is within this many standard deviations of its mean.
 const z = 1.96
@@ -33,11 +36,12 @@ const z = 1.96
 pub fn estimate_count(strata: [Stratum]) -> Estimate {
   totals = add_up(strata)
   variance = variance_of(strata, 0.0)
+  (below, above) = totals.reach(variance, lean_of(strata, 0.0))
   Estimate {
     value: totals.hits,
     standard_error: variance.sqrt(),
-    low: max(totals.hits - margin(variance, totals.step_down), totals.seen_hits),
-    high: min(totals.hits + margin(variance, totals.step_up), totals.seen_hits + totals.unchecked),
+    low: max(totals.hits - below, totals.seen_hits),
+    high: min(totals.hits + above, totals.seen_hits + totals.unchecked),
   }
 }
 
@@ -49,18 +53,25 @@ pub fn estimate_share(strata: [Stratum]) -> Estimate? {
 
   value = totals.hits / whole
   variance = variance_of(strata, value)
+  (below, above) = totals.reach(variance, lean_of(strata, value))
   largest_whole = totals.seen_hits + totals.seen_misses + totals.unchecked
   least = totals.seen_hits / largest_whole
   most = (totals.seen_hits + totals.unchecked) / largest_whole
   Estimate {
     value,
     standard_error: variance.sqrt() / whole,
-    low: max(value - margin(variance, totals.step_down) / whole, least),
-    high: min(value + margin(variance, totals.step_up) / whole, most),
+    low: max(value - below / whole, least),
+    high: min(value + above / whole, most),
   }
 }
 
-// Returns how far the truth may be from an estimate, in photos.
+// Returns how far an interval reaches below its estimate and above it, in photos. A lean adds up
+// over the groups faster than the margin does, so it needs an allowance of its own.
+fn Totals.reach(self, variance: F64, lean: F64) -> (F64, F64) {
+  (margin(variance, @step_down) + max(lean, 0.0), margin(variance, @step_up) + max(-lean, 0.0))
+}
+
+// Returns how far the luck of the draw may put the truth from an estimate, in photos.
 //
 // As in Wilson's interval, it uses the variance that there would be at the interval's end, by
 // solving margin² = z² (variance + step × margin). So a species that was never seen still gets an
@@ -111,6 +122,18 @@ fn Totals.add(edit self, tally: Tally, covered: Size) {
   if tally.hits <= tally.misses { @step_up = max(@step_up, unchecked / checks) }
 }
 
+// Returns how much higher the estimate of hits - share × (hits + misses) is than it would be if no
+// pilot had ceded any photos. That other estimate has no bias, so on average this is the bias.
+fn lean_of(strata: [Stratum], share: F64) -> F64 {
+  var lean = 0.0
+  for stratum in strata {
+    if stratum.ceded == 0 { continue }
+    lean += F64(stratum.ceded) * (stratum.follow_up.mean(share) - stratum.pilot.mean(share))
+  }
+
+  lean
+}
+
 // Returns the variance of the estimate of hits - share × (hits + misses).
 fn variance_of(strata: [Stratum], share: F64) -> F64 {
   var variance = 0.0
@@ -150,6 +173,11 @@ fn Tally.spread(self, share: F64) -> F64 {
   (hits, misses, checks) = (F64(@hits), F64(@misses), F64(@checks()))
   with_left_out = F64(@left_out) * (hits * (1.0 - share).powi(2) + misses * share.powi(2))
   (hits * misses + with_left_out) / (checks * (checks - 1.0))
+}
+
+// Returns the mean of those scores.
+fn Tally.mean(self, share: F64) -> F64 {
+  (F64(@hits) * (1.0 - share) - F64(@misses) * share) / F64(@checks())
 }
 
 fn Tally.checks(self) -> Int { @hits + @misses + @left_out }

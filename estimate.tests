@@ -163,6 +163,39 @@ test "over all possible samples, a count and its variance are right on average" 
   expect is_near(mean, F64(hits)) and is_near(mean_variance, true_variance)
 }
 
+test "over all possible samples, the lean is the bias, and is within the photos that were ceded" {
+  (size, hits, due) = (20, each(0..=20), 8)
+  var bias = 0.0, mean_lean = 0.0
+  for in_pilot in 0..=3 {
+    // A pilot that disagrees earns a follow-up that leaves it only 4 photos to stand for.
+    (checks, ceded) = if in_pilot is 0 | 3 { (3, 0) } else { (16, 4) }
+    for later in 0..=checks {
+      chance =
+        chance_of(in_pilot, 3, hits, size) * chance_of(later, checks, hits - in_pilot, size - 3)
+      (pilot, follow_up) = (tally(in_pilot, 3 - in_pilot), tally(later, checks - later))
+      strata = [Stratum { size, pilot_covers: due - ceded, pilot, follow_up, ceded }]
+      lean = lean_of(strata, 0.0)
+      expect lean.abs() <= F64(ceded)
+      bias += chance * (estimate_count(strata).value - F64(hits))
+      mean_lean += chance * lean
+    }
+  }
+
+  expect is_near(mean_lean, bias) and (bias.abs() < 1e-6) == (hits is 0 | 10 | 20)
+}
+
+test "a lean widens an interval only on the side where the truth is likely to be" {
+  // Ceding 60 photos costs the pilot 30 hits and 15 misses, and gains the follow-up 12 and 36.
+  (pilot, follow_up) = (tally(10, 5, 5), tally(100, 300, 100))
+  plain = Stratum { size: 600, pilot_covers: 100, pilot, follow_up }
+  (count, share) = (estimate_count([plain, plain]), share_of([plain, plain]))
+  strata = [plain, Stratum { ..plain, ceded: 60 }]
+
+  expect estimate_count(strata) == Estimate { ..count, high: count.high + 18.0 }
+  expect share_of(strata).low == share.low
+  expect is_near(share_of(strata).high - share.high, (18.0 + 3.0 * share.value) / 950.0)
+}
+
 test "an interval holds its estimate, and is a point only if every photo was checked" {
   tallies = [tally(1, 0), tally(0, 1), tally(0, 0, 1), tally(3, 0), tally(0, 3), tally(1, 1, 1)]
   (pilot, follow_up) = (tallies[each(0..6)], tallies[each(0..6)])

@@ -46,8 +46,8 @@ pub data GroupReport {
   pilot_covers: Size,
 }
 
-// A group and its verdicts.
-data Sample { group: GroupReport, pilot: List<Verdict>, follow_up: List<Verdict> }
+// A group, its verdicts, and the photos that its pilot ceded to its follow-up.
+data Sample { group: GroupReport, pilot: List<Verdict>, follow_up: List<Verdict>, ceded: Size }
 
 // Reports on a sampler that has the verdicts of both rounds of `plan`.
 pub fn summarize(plan: Plan, sampler: Sampler) -> Report {
@@ -91,26 +91,30 @@ fn samples_of(plan: Plan, sampler: Sampler) -> List<Sample> {
     invariant samples.size == at
 
     (pilot, follow_up) = (pilots[at], follow_ups[at])
+    (pilot_covers, ceded) = pilot_share(pool.size, pilot.size, by_size_alone[at], follow_up.size)
     group = GroupReport {
       key: pool.key,
       photos: pool.size,
       pilot_checks: pilot.size,
       follow_up_checks: follow_up.size,
-      pilot_covers: pilot_covers(pool.size, pilot.size, by_size_alone[at], follow_up.size),
+      pilot_covers,
     }
 
-    samples.push(Sample { group, pilot, follow_up })
+    samples.push(Sample { group, pilot, follow_up, ceded })
   }
 
   samples
 }
 
-// Returns how many of a group's photos its pilot stands for. That's the pilot's share of the checks
-// that the group would get by size alone, since a share that depended on the verdicts would bias
-// the estimates. It gives way only to the follow-up's own photos, so a full check gives an exact
-// count.
-fn pilot_covers(size: Size, pilot: Size, by_size_alone: Size, follow_up: Size) -> Size {
-  min(size * pilot / (pilot + by_size_alone), size - follow_up)
+// Returns how many of a group's photos its pilot stands for, and how many more it cedes.
+//
+// Its due is its share of the checks that the group would get by size alone, since a share that
+// depended on the verdicts would bias the estimates. It gives way only to the follow-up's own
+// photos, so a full check gives an exact count.
+fn pilot_share(size: Size, pilot: Size, by_size_alone: Size, follow_up: Size) -> (Size, Size) {
+  due = size * pilot / (pilot + by_size_alone)
+  covers = min(due, size - follow_up)
+  (covers, due - covers)
 }
 
 fn species_in(samples: [Sample]) -> List<Species> {
@@ -152,6 +156,7 @@ fn Sample.stratum(self, tally: fn([Verdict]) -> Tally) -> Stratum {
     pilot_covers: @group.pilot_covers,
     pilot: tally(@pilot),
     follow_up: tally(@follow_up),
+    ceded: @ceded,
   }
 }
 

@@ -100,6 +100,27 @@ test "the pilot's verdicts don't change how many photos it stands for" {
   expect Set.of(reports.map(report => report.groups[0].follow_up_checks)).size > 1
 }
 
+test "where pilots cede photos, an interval also covers the estimate that has no bias" {
+  var network = Network {}
+  for site in 0..40 {
+    network.add("{site}", :animal("deer"), [(45, deer), (5, lynx)])
+  }
+
+  report = network.survey(plan_of(1800, 10, 11, u64(each(0..5))))
+
+  // By size alone each group would get 45 checks, so its pilot is due 11 of its 50 photos.
+  groups = report.groups.map(group => GroupReport { ..group, pilot_covers: 11 })
+  expect groups != report.groups
+  for (name, verdict) in [("deer", deer), ("lynx", lynx)] {
+    unbiased = photos_behind(Report { ..report, groups }, draw => draw.verdict == verdict)
+    count = report.species[name].corrected
+
+    // Past both estimates it reaches 1.96 standard errors, and a photo or so for what was missed.
+    expect 1.95 < (count.high - max(unbiased, count.value)) / count.standard_error < 2.2
+    expect 1.95 < (min(unbiased, count.value) - count.low) / count.standard_error < 2.2
+  }
+}
+
 test "a label's photos and accuracy come from all of its groups, each by its size" (seed: u64) {
   // Each group's verdicts are all alike, so the answers don't depend on the draw.
   var network = Network {}
