@@ -60,8 +60,8 @@ pub fn estimate_share(strata: [Stratum]) -> Estimate? {
   Estimate {
     value,
     standard_error: variance.sqrt() / whole,
-    low: max(value - below / whole, least),
-    high: min(value + above / whole, most),
+    low: max((totals.hits - below) / whole, least),
+    high: min((totals.hits + above) / whole, most),
   }
 }
 

@@ -57,6 +57,19 @@ test "the last unchecked photo could be anything" {
   expect report.accuracy == Estimate { ..exactly(1.0), low: 0.99 }
 }
 
+test "with one photo unchecked, the intervals hold the truth whatever it shows" {
+  var network = Network {}
+  wrong = each(1..24)
+  network.add("ridge", :animal("deer"), [(24 - wrong, deer), (wrong, lynx)])
+  for seed in 0..40 {
+    report = network.survey(plan_of(23, 5, 6, u64(seed)))
+    count = report.species["deer"].corrected
+    accuracy = report.accuracy else panic("they're all readable")
+    expect count.low <= F64(24 - wrong) <= count.high
+    expect accuracy.low <= F64(24 - wrong) / 24.0 <= accuracy.high
+  }
+}
+
 type Budget = Int where 8 <= it <= 60
 
 test "the counts are the same if the unreadable photos turn out to be foxes" (
