@@ -34,10 +34,16 @@ pub type Catalog {
     @members.values().sum(photos => photos.count_of(id)) == if @ids.has(id) { 1 } else { 0 }
   }
   claim @members.values().sum(photos => photos.size) == @ids.size
+  claim every _, photos in @members { photos.size > 0 }
+
+// The photos with this site, lighting and predicted species, in the order that they were added.
+pub spec fn Catalog.photos_in(self, key: GroupKey) -> [PhotoId] {
+  if @members.get(key) is some(photos) { photos } else { [] }
+}
 
 // Returns a catalog with no photos.
 export fn Catalog.new() -> Catalog {
-  claim result.ids.size == 0
+  claim result.ids.size == 0 and result.members.size == 0
 
   Catalog { ids: Set(), members: Map() }
 }
@@ -47,6 +53,19 @@ export fn Catalog.add(edit self, photo: Photo) fails DuplicatePhoto {
   claim fails == (old @ids).has(photo.id)
   claim if fails { identical(self, old self) }
   claim every id: PhotoId { @ids.has(id) == (id == photo.id or (old @ids).has(id)) }
+
+  // **A photo joins the group of its own site, lighting and predicted species,** and no other.
+  claim if succeeds {
+    every key: GroupKey {
+      if key.site == photo.site
+          and key.lighting == photo.lighting
+          and key.predicted == photo.predicted {
+        @photos_in(key) == (old self).photos_in(key) + [photo.id]
+      } else {
+        @photos_in(key) == (old self).photos_in(key)
+      }
+    }
+  }
 
   if @ids.has(photo.id) { fail DuplicatePhoto { id: photo.id } }
 
@@ -72,6 +91,13 @@ pub fn Catalog.groups(self) -> List<PhotoGroup> {
     result.sum(group => min(group.photos.size, limit)) == @photos_within(limit)
   }
 
+  // Each group is listed once, with its own photos.
+  claim result.all_distinct(group => group.key)
+  claim every key, _ in @members { result.any(group => group.key == key) }
+  claim every group in result {
+    group.photos.size > 0 and is_permutation(group.photos, @photos_in(group.key))
+  }
+
   var groups = @members.map((key, photos) => PhotoGroup { key, photos })
 
   for at in 0..groups.size {
@@ -81,6 +107,12 @@ pub fn Catalog.groups(self) -> List<PhotoGroup> {
 
     invariant every limit: Size {
       groups.sum(group => min(group.photos.size, limit)) == @photos_within(limit)
+    }
+
+    invariant groups.size == @members.size
+    invariant every i, group in groups { group.key == @members.keys()[i] }
+    invariant every group in groups {
+      group.photos.size > 0 and is_permutation(group.photos, @photos_in(group.key))
     }
 
     groups[at].photos.sort()
