@@ -63,6 +63,7 @@ export fn Survey.new(catalog: Catalog, plan: Plan) -> Survey fails Refusal {
 
   claim succeeds == (catalog.ids.size > 0 and needed <= plan.budget <= catalog.ids.size)
   claim if succeeds { result.plan == plan and result.stage is :not_started }
+  claim if succeeds { identical(result.sampler.catalog, catalog) }
 
   sampler = Sampler.new(catalog, plan.seed)
   plan.check_budget(sampler.sizes())
@@ -76,6 +77,8 @@ export fn Survey.resume(catalog: Catalog, plan: Plan, saved: [Draw]) -> Survey
   claim if succeeds {
     result.plan == plan and is_permutation(result.draws(), saved)
   }
+
+  claim if succeeds { identical(result.sampler.catalog, catalog) }
 
   var survey = Survey.new(catalog, plan)
   for round in Round.all {
@@ -91,7 +94,7 @@ export fn Survey.resume(catalog: Catalog, plan: Plan, saved: [Draw]) -> Survey
 
 // Draws the next round again, if any of it was saved, and gives it its verdicts.
 fn Survey.replay(edit self, round: [Draw]) {
-  claim @plan == old @plan
+  claim @plan == old @plan and identical(@sampler.catalog, old @sampler.catalog)
 
   if round.is_empty() { return }
   _ = @next_round()
@@ -115,7 +118,7 @@ export fn Survey.next_round(edit self) -> List<PhotoId>? fails Unanswered {
   }
 
   claim if fails or result is none { identical(self, old self) }
-  claim @plan == old @plan
+  claim @plan == old @plan and identical(@sampler.catalog, old @sampler.catalog)
 
   @check_answered()
   sizes = @sampler.sizes()
@@ -156,6 +159,7 @@ export fn Survey.record(edit self, photo: PhotoId, verdict: Verdict) fails BadVe
   }
 
   claim @plan == old @plan and @stage == old @stage
+  claim identical(@sampler.catalog, old @sampler.catalog)
 
   @sampler.record(photo, verdict)
 }
@@ -172,6 +176,8 @@ export fn Survey.draws(self) -> List<Draw> {
 // Returns the corrected counts, the labels' accuracy and every draw, once the whole budget has been
 // spent. There's no early report, since the verdicts that come first may be of the easiest photos.
 export fn Survey.report(self) -> Report fails Unfinished {
+  spec catalog = @sampler.catalog
+
   claim succeeds == (@sampler.draws.count((_, draw) => draw.verdict is not none) == @plan.budget)
   claim if succeeds {
     result.draws == @draws() and result.draws.size == @plan.budget
@@ -181,6 +187,28 @@ export fn Survey.report(self) -> Report fails Unfinished {
   claim if succeeds {
     every at, group in result.groups {
       result.draws.count(draw => draw.group == at) >= min(group.photos, @plan.minimum_per_group)
+    }
+  }
+
+  // **The groups are the catalog's, and each draw is listed under its photo's own.** So the minimum
+  // is met for each site, lighting and predicted species.
+  claim if succeeds {
+    result.groups.all_distinct(group => group.key)
+      and every group in result.groups { group.photos == catalog.photos_in(group.key).size }
+  }
+
+  claim if succeeds {
+    every draw in result.draws {
+      draw.group < result.groups.size
+        and catalog.photos_in(result.groups[draw.group].key).has(draw.photo)
+    }
+  }
+
+  claim if succeeds {
+    every key, photos in catalog.members {
+      result.groups.any(group => group.key == key)
+        and result.draws.count(draw => photos.has(draw.photo))
+          >= min(photos.size, @plan.minimum_per_group)
     }
   }
 

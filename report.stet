@@ -53,7 +53,10 @@ data Sample { group: GroupReport, pilot: List<Verdict>, follow_up: List<Verdict>
 pub fn summarize(plan: Plan, sampler: Sampler) -> Report {
   proved require plan.fits(sampler.sizes())
   claim result.draws == sampler.draws.values() and result.groups.size == sampler.pools.size
-  claim every at, group in result.groups { group.photos == sampler.pools[at].size }
+  claim every at, group in result.groups {
+    group.key == sampler.pools[at].key and group.photos == sampler.pools[at].size
+  }
+
   claim result.unreadable.confirmed == result.draws.count(draw => draw.verdict == :unreadable)
   claim result.no_animal.confirmed == result.draws.count(draw => draw.verdict == :shows(:no_animal))
 
@@ -79,7 +82,9 @@ pub fn summarize(plan: Plan, sampler: Sampler) -> Report {
 fn samples_of(plan: Plan, sampler: Sampler) -> List<Sample> {
   proved require plan.fits(sampler.sizes())
   claim result.size == sampler.pools.size
-  claim every at, sample in result { sample.group.photos == sampler.pools[at].size }
+  claim every at, sample in result {
+    sample.group.key == sampler.pools[at].key and sample.group.photos == sampler.pools[at].size
+  }
 
   (pilots, follow_ups) = (sampler.verdicts(:pilot), sampler.verdicts(:follow_up))
 

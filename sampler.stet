@@ -38,8 +38,20 @@ pub type Sampler {
   pub readonly pools: List<Pool>,
   // These are in the order that they were drawn.
   pub readonly draws: Map<PhotoId, Draw>,
+  // The catalog as it was when the sampler was made.
+  pub readonly catalog: ProofOnly<Catalog>,
 }
   claim is_consistent(@pools, @draws)
+  // The pools are the catalog's groups, and each photo stays with its own.
+  claim @pools.all_distinct(pool => pool.key)
+  claim every key, _ in @catalog.members { @pools.any(pool => pool.key == key) }
+  claim every pool in @pools {
+    0 < pool.size == @catalog.photos_in(pool.key).size
+      and every id in pool.undrawn { @catalog.photos_in(pool.key).has(id) }
+  }
+  claim every id, draw in @draws {
+    draw.group < @pools.size and @catalog.photos_in(@pools[draw.group].key).has(id)
+  }
 
 spec fn is_consistent(pools: [Pool], draws: Map<PhotoId, Draw>) -> Bool {
   // A photo is in one place at most, so one that has been drawn can't be drawn again.
@@ -59,7 +71,7 @@ pub spec fn drawn_from(draws: Map<PhotoId, Draw>, group: Int) -> Int {
 }
 
 pub fn Sampler.new(catalog: Catalog, seed: u64) -> Sampler {
-  claim result.draws.size == 0
+  claim result.draws.size == 0 and identical(result.catalog, catalog)
   claim result.pools.sum(pool => pool.size) == catalog.ids.size
   claim every limit: Size {
     result.pools.sum(pool => min(pool.size, limit)) == catalog.photos_within(limit)
@@ -69,7 +81,7 @@ pub fn Sampler.new(catalog: Catalog, seed: u64) -> Sampler {
     Pool { key: group.key, size: group.photos.size, undrawn: group.photos }
   })
 
-  Sampler { rng: random.new(seed), pools, draws: Map() }
+  Sampler { rng: random.new(seed), pools, draws: Map(), catalog: proof_only(catalog) }
 }
 
 // True if the groups are the same, apart from what's left in them.
@@ -97,7 +109,7 @@ pub fn Sampler.draw_round(edit self, round: Round, quotas: [Size]) -> List<Photo
   proved require quotas.size == @pools.size
   proved require every group, quota in quotas { quota <= @pools[group].undrawn.size }
   claim result.size == quotas.sum() and adds_draws(old @draws, @draws, result)
-  claim same_groups(old @pools, @pools)
+  claim same_groups(old @pools, @pools) and identical(@catalog, old @catalog)
   claim every group, quota in quotas {
     @pools[group].undrawn.size == (old @pools)[group].undrawn.size - quota
   }
@@ -134,7 +146,7 @@ fn Sampler.draw_one(edit self, round: Round, group: Size) -> PhotoId {
     other == result or @draws.get(other) == (old @draws).get(other)
   }
 
-  claim same_groups(old @pools, @pools)
+  claim same_groups(old @pools, @pools) and identical(@catalog, old @catalog)
   claim every at, pool in old @pools {
     @pools[at].undrawn.size == pool.undrawn.size - if at == group { 1 } else { 0 }
   }
@@ -155,6 +167,7 @@ pub fn Sampler.record(edit self, photo: PhotoId, verdict: Verdict) fails BadVerd
   }
 
   claim identical(@pools, old @pools) and @draws.size == old @draws.size
+  claim identical(@catalog, old @catalog)
 
   edit draw = @draws.get(photo) else fail :not_requested(photo)
   if draw.verdict is not none { fail :already_answered(photo) }
