@@ -219,6 +219,15 @@ export fn Survey.report(self) -> Report fails Unfinished {
         == result.draws.count(draw => draw.verdict == :shows(:no_animal))
   }
 
+  // Each label's photos and checks are totals over all the groups.
+  claim if succeeds {
+    result.photos == catalog.ids.size
+      and result.no_animal.is_of(:no_animal, result.groups, result.draws)
+      and every name, count in result.species {
+        count.is_of(:animal(name), result.groups, result.draws)
+      }
+  }
+
   checks_left = @plan.budget - @sampler.draws.count((_, draw) => draw.verdict is not none)
   if checks_left > 0 { fail Unfinished { checks_left } }
 

@@ -33,6 +33,12 @@ pub data LabelCount {
   accuracy: Estimate?,
 }
 
+// True if the exact numbers are those of all the groups with this label, and all the draws with it.
+pub spec fn LabelCount.is_of(self, label: Label, groups: [GroupReport], draws: [Draw]) -> Bool {
+  @predicted == groups.sum(group => if group.key.predicted == label { group.photos } else { 0 })
+    and @confirmed == draws.count(draw => draw.verdict == :shows(label))
+}
+
 // How many photos can't be read: among those that were checked, and among them all.
 pub data UnreadableCount { confirmed: Size, corrected: Estimate }
 
@@ -58,7 +64,12 @@ pub fn summarize(plan: Plan, sampler: Sampler) -> Report {
   }
 
   claim result.unreadable.confirmed == result.draws.count(draw => draw.verdict == :unreadable)
-  claim result.no_animal.confirmed == result.draws.count(draw => draw.verdict == :shows(:no_animal))
+  claim result.no_animal.is_of(:no_animal, result.groups, result.draws)
+  claim every name, count in result.species {
+    count.is_of(:animal(name), result.groups, result.draws)
+  }
+
+  claim result.photos == sampler.pools.sum(pool => pool.size)
 
   samples = samples_of(plan, sampler)
   draws = sampler.draws.values()
@@ -84,6 +95,11 @@ fn samples_of(plan: Plan, sampler: Sampler) -> List<Sample> {
   claim result.size == sampler.pools.size
   claim every at, sample in result {
     sample.group.key == sampler.pools[at].key and sample.group.photos == sampler.pools[at].size
+  }
+
+  claim every at, sample in result {
+    sample.pilot == sampler.verdicts(:pilot)[at]
+      and sample.follow_up == sampler.verdicts(:follow_up)[at]
   }
 
   (pilots, follow_ups) = (sampler.verdicts(:pilot), sampler.verdicts(:follow_up))
@@ -135,6 +151,8 @@ fn species_in(samples: [Sample]) -> List<Species> {
 }
 
 fn count_label(label: Label, samples: [Sample], draws: [Draw]) -> LabelCount {
+  claim result.is_of(label, samples.map(sample => sample.group), draws)
+
   labeled = samples.filter(sample => sample.group.key.predicted == label)
   LabelCount {
     predicted: labeled.sum(sample => sample.group.photos),

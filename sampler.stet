@@ -18,6 +18,10 @@ pub data Draw {
   verdict: Verdict?,
 }
 
+pub spec fn Draw.is_in(self, group: Int, round: Round) -> Bool {
+  @group == group and @round == round
+}
+
 // Why a verdict wasn't recorded.
 pub type BadVerdict = not_requested(PhotoId) | already_answered(PhotoId)
 
@@ -43,7 +47,7 @@ pub type Sampler {
 }
   claim is_consistent(@pools, @draws)
   // The pools are the catalog's groups, and each photo stays with its own.
-  claim @pools.all_distinct(pool => pool.key)
+  claim @pools.all_distinct(pool => pool.key) and @pools.sum(pool => pool.size) == @catalog.ids.size
   claim every key, _ in @catalog.members { @pools.any(pool => pool.key == key) }
   claim every pool in @pools {
     0 < pool.size == @catalog.photos_in(pool.key).size
@@ -177,12 +181,42 @@ pub fn Sampler.record(edit self, photo: PhotoId, verdict: Verdict) fails BadVerd
 // Returns the number of photos in each group.
 pub fn Sampler.sizes(self) -> List<Size> { @pools.map(pool => pool.size) }
 
+spec fn answered_in(draws: [Draw], group: Int, round: Round) -> Int {
+  draws.count(draw => draw.is_in(group, round) and draw.verdict is not none)
+}
+
+spec fn times_given(draws: [Draw], group: Int, round: Round, verdict: Verdict) -> Int {
+  draws.count(draw => draw.is_in(group, round) and draw.verdict == verdict)
+}
+
 // Returns each group's verdicts so far from one round.
 pub fn Sampler.verdicts(self, round: Round) -> List<List<Verdict>> {
   claim result.size == @pools.size
+  claim every group, verdicts in result {
+    verdicts.size == answered_in(@draws.values(), group, round)
+  }
+
+  claim every group, verdicts in result {
+    every verdict: Verdict {
+      verdicts.count_of(verdict) == times_given(@draws.values(), group, round, verdict)
+    }
+  }
 
   var by_group = List.filled(@pools.size, List<Verdict>())
   for _, draw in @draws {
+    invariant every group, verdicts in by_group {
+      verdicts.size + answered_in(_rest.entry_list().map(entry => entry.value), group, round)
+        == answered_in(@draws.values(), group, round)
+    }
+
+    invariant every group, verdicts in by_group {
+      every verdict: Verdict {
+        verdicts.count_of(verdict)
+            + times_given(_rest.entry_list().map(entry => entry.value), group, round, verdict)
+          == times_given(@draws.values(), group, round, verdict)
+      }
+    }
+
     if draw.round == round and draw.verdict is some(verdict) { by_group[draw.group].push(verdict) }
   }
 
