@@ -6,7 +6,9 @@
 import ./catalog { Catalog, PhotoId }
 import ./plan { Plan, Refusal, variability }
 import ./report { Report, summarize }
-import ./sampler { BadVerdict, Draw, Round, Sampler, Verdict, adds_draws, drawn_from }
+import ./sampler {
+  BadVerdict, Draw, Round, Sampler, Verdict, adds_draws, answered_in, drawn_from, piloted,
+}
 
 // The last round that was requested.
 type Stage = not_started | pilot | follow_up
@@ -48,6 +50,11 @@ pub type Survey { plan: Plan, sampler: Sampler, stage: Stage }
       and every pool in @sampler.pools {
         pool.undrawn.size == pool.size - @plan.pilot_checks(pool.size)
       }
+  }
+  claim if @stage is not :not_started {
+    every group, pool in @sampler.pools {
+      piloted(@sampler.draws, group) == min(pool.size, @plan.pilot_per_group)
+    }
   }
   // **The budget is spent exactly, and every group gets its minimum.**
   claim if @stage is :follow_up {
@@ -228,6 +235,15 @@ export fn Survey.report(self) -> Report fails Unfinished {
       }
   }
 
+  // A group's checks are those in the record, and its pilot is the plan's.
+  claim if succeeds {
+    every at, group in result.groups {
+      group.pilot_checks == min(group.photos, @plan.pilot_per_group)
+        and group.pilot_checks == result.draws.count(draw => draw.is_in(at, :pilot))
+        and group.follow_up_checks == result.draws.count(draw => draw.is_in(at, :follow_up))
+    }
+  }
+
   checks_left = @plan.budget - @sampler.draws.count((_, draw) => draw.verdict is not none)
   if checks_left > 0 { fail Unfinished { checks_left } }
 
@@ -235,6 +251,17 @@ export fn Survey.report(self) -> Report fails Unfinished {
     or @sampler.sizes().sum(size => @plan.pilot_checks(size)) == @plan.budget
   prove every group, pool in @sampler.pools {
     drawn_from(@sampler.draws, group) >= min(pool.size, @plan.minimum_per_group)
+  }
+
+  prove @stage is not :not_started or @sampler.pools.is_empty()
+  prove @sampler.draws.values().all(draw => draw.verdict is not none)
+  prove every group, _ in @sampler.pools {
+    answered_in(@sampler.draws.values(), group, :pilot) == piloted(@sampler.draws, group)
+  }
+
+  prove every group, _ in @sampler.pools {
+    answered_in(@sampler.draws.values(), group, :follow_up)
+      == @sampler.draws.values().count(draw => draw.is_in(group, :follow_up))
   }
 
   summarize(@plan, @sampler)

@@ -3,7 +3,7 @@
 import ./catalog { GroupKey, Label, Species }
 import ./estimate { Estimate, Stratum, Tally, estimate_count, estimate_share }
 import ./plan { Plan }
-import ./sampler { Draw, Sampler, Verdict }
+import ./sampler { Draw, Sampler, Verdict, answered_in, are_verdicts_in }
 
 // What a survey found. The corrected counts of the species, of `no_animal` and of `unreadable` add
 // up to `photos`.
@@ -69,6 +69,11 @@ pub fn summarize(plan: Plan, sampler: Sampler) -> Report {
     count.is_of(:animal(name), result.groups, result.draws)
   }
 
+  claim every at, group in result.groups {
+    group.pilot_checks == answered_in(result.draws, at, :pilot)
+      and group.follow_up_checks == answered_in(result.draws, at, :follow_up)
+  }
+
   claim result.photos == sampler.pools.sum(pool => pool.size)
 
   samples = samples_of(plan, sampler)
@@ -98,8 +103,10 @@ fn samples_of(plan: Plan, sampler: Sampler) -> List<Sample> {
   }
 
   claim every at, sample in result {
-    sample.pilot == sampler.verdicts(:pilot)[at]
-      and sample.follow_up == sampler.verdicts(:follow_up)[at]
+    are_verdicts_in(sampler.draws.values(), at, :pilot, sample.pilot)
+      and are_verdicts_in(sampler.draws.values(), at, :follow_up, sample.follow_up)
+      and sample.group.pilot_checks == sample.pilot.size
+      and sample.group.follow_up_checks == sample.follow_up.size
   }
 
   (pilots, follow_ups) = (sampler.verdicts(:pilot), sampler.verdicts(:follow_up))

@@ -74,6 +74,10 @@ pub spec fn drawn_from(draws: Map<PhotoId, Draw>, group: Int) -> Int {
   draws.values().count(draw => draw.group == group)
 }
 
+pub spec fn piloted(draws: Map<PhotoId, Draw>, group: Int) -> Int {
+  draws.values().count(draw => draw.is_in(group, :pilot))
+}
+
 pub fn Sampler.new(catalog: Catalog, seed: u64) -> Sampler {
   claim result.draws.size == 0 and identical(result.catalog, catalog)
   claim result.pools.sum(pool => pool.size) == catalog.ids.size
@@ -118,6 +122,10 @@ pub fn Sampler.draw_round(edit self, round: Round, quotas: [Size]) -> List<Photo
     @pools[group].undrawn.size == (old @pools)[group].undrawn.size - quota
   }
 
+  claim every group, quota in quotas {
+    piloted(@draws, group) == piloted(old @draws, group) + if round is :pilot { quota } else { 0 }
+  }
+
   var photos = List<PhotoId>()
   for group, quota in quotas {
     invariant photos.size == quotas[..group].sum() and adds_draws(old @draws, @draws, photos)
@@ -125,12 +133,23 @@ pub fn Sampler.draw_round(edit self, round: Round, quotas: [Size]) -> List<Photo
       @pools[at].undrawn.size == pool.undrawn.size - if at < group { quotas[at] } else { 0 }
     }
 
+    invariant every at, _ in quotas {
+      piloted(@draws, at)
+        == piloted(old @draws, at) + if round is :pilot and at < group { quotas[at] } else { 0 }
+    }
+
     spec pools_before = @pools
+    spec draws_before = @draws
     for drawn in 0..quota {
       invariant photos.size == quotas[..group].sum() + drawn
       invariant adds_draws(old @draws, @draws, photos)
       invariant every at, pool in pools_before {
         @pools[at].undrawn.size == pool.undrawn.size - if at == group { drawn } else { 0 }
+      }
+
+      invariant every at, _ in quotas {
+        piloted(@draws, at)
+          == piloted(draws_before, at) + if round is :pilot and at == group { drawn } else { 0 }
       }
 
       photos.push(@draw_one(round, group))
@@ -155,6 +174,11 @@ fn Sampler.draw_one(edit self, round: Round, group: Size) -> PhotoId {
     @pools[at].undrawn.size == pool.undrawn.size - if at == group { 1 } else { 0 }
   }
 
+  claim every at, _ in @pools {
+    piloted(@draws, at)
+      == piloted(old @draws, at) + if round is :pilot and at == group { 1 } else { 0 }
+  }
+
   at = @rng.below(@pools[group].undrawn.size)
   photo = @pools[group].undrawn.swap_remove(at)
   @draws[photo] = Draw { photo, group, round, verdict: none }
@@ -172,6 +196,7 @@ pub fn Sampler.record(edit self, photo: PhotoId, verdict: Verdict) fails BadVerd
 
   claim identical(@pools, old @pools) and @draws.size == old @draws.size
   claim identical(@catalog, old @catalog)
+  claim every at, _ in @pools { piloted(@draws, at) == piloted(old @draws, at) }
 
   edit draw = @draws.get(photo) else fail :not_requested(photo)
   if draw.verdict is not none { fail :already_answered(photo) }
@@ -181,7 +206,7 @@ pub fn Sampler.record(edit self, photo: PhotoId, verdict: Verdict) fails BadVerd
 // Returns the number of photos in each group.
 pub fn Sampler.sizes(self) -> List<Size> { @pools.map(pool => pool.size) }
 
-spec fn answered_in(draws: [Draw], group: Int, round: Round) -> Int {
+pub spec fn answered_in(draws: [Draw], group: Int, round: Round) -> Int {
   draws.count(draw => draw.is_in(group, round) and draw.verdict is not none)
 }
 
@@ -189,18 +214,17 @@ spec fn times_given(draws: [Draw], group: Int, round: Round, verdict: Verdict) -
   draws.count(draw => draw.is_in(group, round) and draw.verdict == verdict)
 }
 
+// True if `verdicts` are just those that one round's draws in one group were given.
+pub spec fn are_verdicts_in(draws: [Draw], group: Int, round: Round, verdicts: [Verdict]) -> Bool {
+  verdicts.size == answered_in(draws, group, round) and every verdict: Verdict {
+    verdicts.count_of(verdict) == times_given(draws, group, round, verdict)
+  }
+}
+
 // Returns each group's verdicts so far from one round.
 pub fn Sampler.verdicts(self, round: Round) -> List<List<Verdict>> {
   claim result.size == @pools.size
-  claim every group, verdicts in result {
-    verdicts.size == answered_in(@draws.values(), group, round)
-  }
-
-  claim every group, verdicts in result {
-    every verdict: Verdict {
-      verdicts.count_of(verdict) == times_given(@draws.values(), group, round, verdict)
-    }
-  }
+  claim every group, verdicts in result { are_verdicts_in(@draws.values(), group, round, verdicts) }
 
   var by_group = List.filled(@pools.size, List<Verdict>())
   for _, draw in @draws {
