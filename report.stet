@@ -140,9 +140,24 @@ fn samples_of(plan: Plan, sampler: Sampler) -> List<Sample> {
 // depended on the verdicts would bias the estimates. It gives way only to the follow-up's own
 // photos, so a full check gives an exact count.
 fn pilot_share(size: Size, pilot: Size, by_size_alone: Size, follow_up: Size) -> (Size, Size) {
+  require pilot >= 1, pilot + by_size_alone <= size, pilot + follow_up <= size
+
+  spec covers = result.0
+  spec ceded = result.1
+  spec planned = pilot + by_size_alone
+
+  // Each round stands for at least its own photos, and the due doesn't depend on the follow-up.
+  claim pilot <= covers <= size - follow_up
+  claim (covers + ceded) * planned <= size * pilot < (covers + ceded + 1) * planned
+
+  // **The exception to rule 6 is bounded.** A pilot cedes photos only when the follow-up is left
+  // standing for just its own, and never more than the checks that the verdicts added.
+  claim ceded == 0 or covers + follow_up == size
+  claim ceded <= max(follow_up - by_size_alone, 0)
+
   due = size * pilot / (pilot + by_size_alone)
-  covers = min(due, size - follow_up)
-  (covers, due - covers)
+  room = size - follow_up
+  (min(due, room), max(due - room, 0))
 }
 
 fn species_in(samples: [Sample]) -> List<Species> {
