@@ -4,7 +4,7 @@
 // to check, and `record` with each verdict, until there's no round left. `report` has the results.
 
 import ./catalog { Catalog, PhotoId }
-import ./plan { Plan, Refusal, variability }
+import ./plan { Plan, Refusal, pilot_leaves_enough, variability }
 import ./report { Report, summarize }
 import ./sampler {
   BadVerdict, Draw, Round, Sampler, Verdict, adds_draws, answered_in, drawn_from, piloted,
@@ -249,6 +249,9 @@ export fn Survey.report(self) -> Report fails Unfinished {
 
   prove @stage is :follow_up
     or @sampler.sizes().sum(size => @plan.pilot_checks(size)) == @plan.budget
+
+  // Without this step, the next takes a long search.
+  proof pilot_leaves_enough(@plan, @sampler.sizes())
   prove every group, pool in @sampler.pools {
     drawn_from(@sampler.draws, group) >= min(pool.size, @plan.minimum_per_group)
   }

@@ -52,6 +52,16 @@ pub fn Plan.check_budget(self, sizes: [Size]) fails Refusal {
 
 pub fn Plan.pilot_checks(self, size: Size) -> Size { min(size, @pilot_per_group) }
 
+// A budget that covers the minimums has room, after the pilot, for what any one group still lacks.
+pub proof fn pilot_leaves_enough(plan: Plan, sizes: [Size]) {
+  claim every size in sizes {
+    sizes.sum(each => plan.pilot_checks(each))
+        + min(size, plan.minimum_per_group)
+        - plan.pilot_checks(size)
+      <= sizes.sum(each => min(each, plan.minimum_per_group))
+  }
+}
+
 // Divides the checks that the pilot leaves, in proportion to each group's size times its
 // variability.
 pub fn Plan.follow_up_checks(self, sizes: [Size], variabilities: [F64]) -> List<Size> {
