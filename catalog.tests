@@ -23,6 +23,17 @@ test "site, lighting and predicted species each set a group apart" {
     == GroupKey { site: "river", lighting: "night", predicted: :animal("deer") }
 }
 
+test "words that differ only in case or spacing are different groups" {
+  catalog = catalog_of([
+    photo(1, "river", "day", :animal("deer")),
+    photo(2, each("River", "river "), "day", :animal("deer")),
+    photo(3, "river", each("Day", " day"), :animal("deer")),
+    photo(4, "river", "day", :animal(each("Deer", "deer "))),
+  ])
+
+  expect catalog.groups().size == 4
+}
+
 test "an id that's already there is refused, even in another group" {
   var catalog = catalog_of([photo(7, "river", "day", :no_animal)])
   expect catalog.add(photo(7, "ridge", "night", :no_animal)) fails DuplicatePhoto { id: 7 }

@@ -144,16 +144,17 @@ fn ways(items: Int, chosen: Int) -> F64 {
 }
 
 test "over all possible samples, a count and its variance are right on average" {
-  (size, hits) = (40, each(0..=40))
+  (size, hits, larger) = (40, each(0..=40), each(9, 36))
+  pilot_covers = min(15, size - larger)
   var mean = 0.0, true_variance = 0.0, mean_variance = 0.0
   for in_pilot in 0..=3 {
     // As in a survey, a pilot that disagrees earns a larger follow-up.
-    checks = if in_pilot is 0 | 3 { 2 } else { 9 }
+    checks = if in_pilot is 0 | 3 { 2 } else { larger }
     for later in 0..=checks {
       chance =
         chance_of(in_pilot, 3, hits, size) * chance_of(later, checks, hits - in_pilot, size - 3)
       (pilot, follow_up) = (tally(in_pilot, 3 - in_pilot), tally(later, checks - later))
-      count = estimate_count([Stratum { size, pilot_covers: 15, pilot, follow_up }])
+      count = estimate_count([Stratum { size, pilot_covers, pilot, follow_up }])
       mean += chance * count.value
       true_variance += chance * (count.value - F64(hits)).powi(2)
       mean_variance += chance * count.standard_error.powi(2)

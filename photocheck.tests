@@ -19,6 +19,20 @@ test "the follow-up spends more where the pilot disagreed" {
   expect 50 <= requested[40..].count(photo => photo < 1000) <= 55
 }
 
+test "every one of a pilot's verdicts has a say in the follow-up" {
+  var survey = Survey.new(clear_and_murky().catalog, plan_of(96, 3, 4))
+  pilot = survey.next_round() else panic("there's a pilot")
+  odd = pilot[each(0..6)]
+  for photo in pilot {
+    survey.record(photo, if photo == odd { lynx } else { deer })
+  }
+
+  follow_up = survey.next_round() else panic("there's a follow-up")
+
+  // The variabilities are 0.79 with the odd verdict and 0.61 without, which divide 90 as 51 to 39.
+  expect follow_up.count(photo => photo / 1000 == odd / 1000) == 51
+}
+
 test "a round waits for every verdict of the one before" {
   var survey = Survey.new(clear_and_murky().catalog, plan_of(10, 2, 3))
   pilot = survey.next_round() else panic("there's a pilot")
@@ -47,6 +61,12 @@ test "a seed repeats its draws, and another seed makes others" {
   })
 
   expect requests[0] == requests[1] and requests[0] != requests[2]
+}
+
+test "every bit of a seed counts" {
+  network = clear_and_murky()
+  seed = u64(1) << each(0..64)
+  expect network.survey(plan_of(6, 2, 3, seed)).draws != network.survey(plan_of(6, 2, 3, 0)).draws
 }
 
 test "an empty catalog is refused" {

@@ -17,6 +17,8 @@ test "the follow-up goes by size times variability" {
   expect plan.follow_up_checks([1000, 2000], [0.5, 0.5]) == [30, 60]
   expect plan.follow_up_checks([1000, 1000], [0.8, 0.4]) == [60, 30]
   expect plan.follow_up_checks([1000, 2000], [0.8, 0.4]) == [45, 45]
+  expect plan.follow_up_checks([40, 200], [1.0, 0.4]) == [30, 60]
+  expect plan.follow_up_checks([10_000_000, 20_000_000], [0.5, 0.5]) == [30, 60]
 }
 
 test "beside a huge group, small ones get their minimum or are checked in full" {

@@ -41,6 +41,17 @@ test "a round's photos aren't in the order of their groups" {
   expect not sampler.draw_round(:pilot, [5, 3]).map(photo => photo / 100).is_sorted()
 }
 
+test "a group's photos are as likely to come late in a round as early" {
+  at = each(0..8)
+  orders = List.filled_by(400, seed => {
+    var sampler = two_groups(u64(seed))
+    sampler.draw_round(:pilot, [5, 3])
+  })
+
+  // The second group is expected at each place 150 times, with a standard deviation of 10.
+  expect 110 <= orders.count(photos => photos[at] >= 100) <= 190
+}
+
 test "a verdict is taken once, and only for a photo that was requested" {
   var sampler = two_groups(1)
   _ = sampler.draw_round(:pilot, [0, 3])
