@@ -81,28 +81,61 @@ The saved draws that have no verdict are the ones still to answer.
 4. Each round's verdicts are scaled up to a share of the group that doesn't depend on them. Simply
    pooling the rounds would make the labels look better than they are.
 
-The intervals allow for mistakes that the sample missed, so they err on the wide side, most of all
-for rare species and small budgets. They cover only the luck of the draw: volunteers are taken to be
-right.
+The intervals allow for mistakes that the sample missed, so they usually err on the wide side, most
+of all for rare species and small budgets. They cover only the luck of the draw: volunteers are
+taken to be right.
+
+## If you check most of the photos
+
+The estimates are made for checking a small part of the photos. Two things change as a survey nears
+a full check, where they become exact.
+
+- **A count can lean.** If a follow-up has more photos than its share of the group, the pilot cedes
+  some of its own share to make room (NOTES.md). Rare verdicts are undercounted, and more groups
+  don't average that out. With 90% checked in groups of 50, a species in a tenth of the photos came
+  out about 1% low. The worst that a search found was about 7% low, for a species with one photo in
+  a group, with 87% checked and half of each group in the pilot. The intervals are widened to allow
+  for the lean. In a report, only a group whose `pilot_covers` and `follow_up_checks` add up to its
+  `photos` can have ceded any.
+- **The intervals have no width to spare.** In simulations, about 93% to 97% of them typically held
+  the truth, and as few as 90% when only a handful of photos were left unchecked.
 
 ## What's proved
 
 - A survey never requests a photo twice, and each photo that it requests goes in the record.
 - A budget is accepted exactly when there are photos, it covers every group's minimum, and it's no
   more than the number of photos. A group smaller than the minimum needs only its own photos.
-- A report has exactly the budget's number of draws, and lists at least the minimum under every
-  group. That each photo is put in the right group is only tested.
+- Each photo is put in the group of its own site, lighting and predicted species. A report lists
+  each of those groups once, with its true size, and each draw under its photo's own group.
+- A report has exactly the budget's number of draws. Each group had the plan's pilot, and at least
+  the minimum of its own photos were drawn, or all of them if it's smaller.
 - A requested photo takes its first verdict. Any other is refused, and changes nothing.
-- The numbers of checks that a report gives as unreadable and as "no animal" are those of just the
-  draws with that verdict. When a round's verdicts are tallied, an unreadable photo counts toward no
-  label, and makes none right or wrong. Turning the tallies into estimates is only tested.
+- In each row of a report, `predicted` is the size of all the groups with that label, and
+  `confirmed` counts just the draws with that verdict. So an unreadable photo is never confirmed as
+  "no animal". Which species get a row is only tested.
+- Each verdict is gathered under its own group and round. When a round's verdicts are tallied, an
+  unreadable photo counts toward no label, and makes none right or wrong. Which tallies go into each
+  estimate, and turning them into one, are only tested.
+- A pilot cedes photos only to make room for its follow-up's own, and never more than the checks by
+  which that follow-up exceeds the one planned by size alone. Working out that planned follow-up,
+  and how far the ceded photos move an estimate, are only tested.
+
+The proofs cover the calls that return. They don't rule out a panic, which would close the handle.
 
 ## What's only tested, or checked at run time
 
 - Draws are evenly random, and the follow-up goes by size and variability.
 - The corrected counts add up to the number of photos, and are exact if every photo is checked.
-- Over thousands of simulated surveys, the estimates show no bias, their standard errors match the
-  real errors, and at least 95% of their intervals hold the truth.
+  Every count and accuracy agrees with a plain model that works from the record.
+- While a photo is unchecked, a count's interval holds at least two whole numbers.
+- For one large group, the ends of an interval are close to the exact binomial limits, even if every
+  check agreed.
+- Over thousands of simulated surveys that check about 3% of the photos, the estimates show no bias,
+  their standard errors match the real errors, and at least 95% of their intervals hold the truth.
+  That's for the networks in calibration.tests, and isn't a promise for every network. The surveys
+  that check most of the photos, above, are in hosts/rust/tests/lean.rs.
+- Each report checks at run time that every group has a pilot, that it has a follow-up unless the
+  pilot checked it in full, and that each round stands for at least its own photos.
 - `resume` checks on every call that the rebuilt survey has exactly the saved draws. That it accepts
   a good record is tested.
 - The Rust caller is tested, with several volunteers at once and at full size, by test/hosts.sh.

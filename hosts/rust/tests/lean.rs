@@ -71,8 +71,8 @@ fn a_common_species_leans_by_under_one_percent_and_its_intervals_allow_for_that(
     }
 }
 
-/// This is the largest lean that a search found, at about 7%. A fox in a large pilot earns its group
-/// a full check.
+/// This is the largest lean that a search found, at about 7%. A fox in a large pilot earns its
+/// group a full check.
 #[test]
 fn a_species_with_one_photo_in_a_group_leans_by_under_ten_percent() {
     let network = Network {
@@ -84,8 +84,8 @@ fn a_species_with_one_photo_in_a_group_leans_by_under_ten_percent() {
     assert!(outcome.holding_truth >= 90, "{outcome:?}");
 }
 
-/// This is the fewest that a search found. The count can only be off by a few whole photos, which a
-/// normal distribution fits badly.
+/// This is the fewest that a search found. The count can only be off by a few whole photos, which
+/// a normal distribution fits badly.
 #[test]
 fn with_a_handful_of_photos_unchecked_about_nine_in_ten_intervals_hold_the_truth() {
     let network = Network {
