@@ -80,3 +80,12 @@ test "intervals hold the truth when mistakes are so rare that the checks often a
   expect_covered(reports.map(report => report.species["deer"].corrected), truth)
   expect_covered(reports.map(report => known(report.accuracy)), truth / 2000.0)
 }
+
+test "intervals hold the truth when four photos of an evenly mixed group are left unchecked" {
+  var network = Network {}
+  network.add("ridge", :animal("deer"), [(100, deer), (100, lynx)])
+  reports = List.filled_by(300, seed => network.survey(plan_of(196, 1, 2, u64(seed))))
+
+  expect_covered(reports.map(report => report.species["lynx"].corrected), 100.0)
+  expect_covered(reports.map(report => known(report.accuracy)), 0.5)
+}
