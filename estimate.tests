@@ -164,6 +164,40 @@ test "over all possible samples, a count and its variance are right on average" 
   expect is_near(mean, F64(hits)) and is_near(mean_variance, true_variance)
 }
 
+type GroupSize = Int where 8 <= it <= 400
+type Small = Int where 1 <= it <= 50
+
+test "over all possible samples, at least 95% of intervals hold the truth" (
+  size: GroupSize,
+  few: Small,
+) {
+  // Either the follow-up has few photos, or it leaves few.
+  checks = each(1, 5)
+  rest = size - checks
+  later_checks = each(min(few, rest), max(rest - few, 1))
+  pilot_covers = size * checks / (checks + later_checks)
+
+  for hits in 0..=size {
+    var holding_count = 0.0, holding_share = 0.0
+    for in_pilot in max(hits - rest, 0)..=min(hits, checks) {
+      left = hits - in_pilot
+      for later in max(later_checks - (rest - left), 0)..=min(left, later_checks) {
+        chance =
+          chance_of(in_pilot, checks, hits, size) * chance_of(later, later_checks, left, rest)
+        pilot = tally(in_pilot, checks - in_pilot)
+        strata = [
+          Stratum { size, pilot_covers, pilot, follow_up: tally(later, later_checks - later) },
+        ]
+        (count, share) = (estimate_count(strata), share_of(strata))
+        if count.low <= F64(hits) <= count.high { holding_count += chance }
+        if share.low <= F64(hits) / F64(size) <= share.high { holding_share += chance }
+      }
+    }
+
+    expect holding_count >= 0.95 and holding_share >= 0.95
+  }
+}
+
 test "over all possible samples, the lean is the bias, and is within the photos that were ceded" {
   (size, hits, due) = (20, each(0..=20), 8)
   var bias = 0.0, mean_lean = 0.0
