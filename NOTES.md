@@ -39,8 +39,8 @@
   in which photos were added or verdicts came in.
 - The follow-up isn't drawn until every pilot photo has a verdict, and there's no report until every
   check has one. A photo that's been lost has to be recorded as unreadable.
-- For rule 7, an interval reaches at least one whole photo to each side of its estimate, as far as
-  the unchecked photos allow.
+- Counts are whole numbers, so an interval reaches one extra photo to each side, as far as the
+  unchecked photos allow. That also keeps rule 7.
 - A pilot whose verdicts all agree still counts as a little variable.
 - Rule 6 has one exception. A pilot stands for a fixed share of its group. If the follow-up has more
   photos than that leaves, the pilot cedes just enough to make room, and the estimates can lean

@@ -20,12 +20,12 @@ cargo run --release --manifest-path hosts/rust/Cargo.toml -- 5000000 5000
 labels that are right: 95.4% (94.8 to 96.0)
 
             predicted  corrected        95% interval     truth  label is right
-boar           592403     633451    614876 to 652505    631253  100.0% (99.3 to 100.0)
-deer          1229279    1219515  1192211 to 1247007   1214054  94.9% (93.4 to 96.1)
-fox            341692     307301    292471 to 323034    316274  87.8% (84.4 to 91.2)
-lynx            22963      25551      21407 to 32691     24524  100.0% (98.1 to 100.0)
-no animal     2813663    2675006  2640994 to 2708833   2663966  95.5% (94.6 to 96.3)
-unreadable                139176    114057 to 164604    149929
+boar           592403     633451    614875 to 652506    631253  100.0% (99.3 to 100.0)
+deer          1229279    1219515  1192210 to 1247008   1214054  94.9% (93.4 to 96.1)
+fox            341692     307301    292470 to 323035    316274  87.8% (84.4 to 91.2)
+lynx            22963      25551      21406 to 32692     24524  100.0% (98.1 to 100.0)
+no animal     2813663    2675006  2640993 to 2708834   2663966  95.5% (94.6 to 96.3)
+unreadable                139176    114056 to 164605    149929
 ```
 
 ## Use it
@@ -97,8 +97,8 @@ a full check, where they become exact.
   a group, with 87% checked and half of each group in the pilot. The intervals are widened to allow
   for the lean. In a report, only a group whose `pilot_covers` and `follow_up_checks` add up to its
   `photos` can have ceded any.
-- **The intervals have no width to spare.** In simulations, about 93% to 97% of them typically held
-  the truth, and as few as 90% when only a handful of photos were left unchecked.
+- **The intervals have little width to spare.** In simulations, as few as 95% of them held the
+  truth, and a search may not have found the worst case.
 
 ## What's proved
 
@@ -129,7 +129,8 @@ The proofs cover the calls that return. They don't rule out a panic, which would
   Every count and accuracy agrees with a plain model that works from the record.
 - While a photo is unchecked, a count's interval holds at least two whole numbers.
 - For one large group, the ends of an interval are close to the exact binomial limits, even if every
-  check agreed.
+  check agreed. For one group of up to 400 photos, with few of them checked or few left, at least
+  95% of all possible samples give an interval that holds the truth.
 - Over thousands of simulated surveys that check about 3% of the photos, the estimates show no bias,
   their standard errors match the real errors, and at least 95% of their intervals hold the truth.
   That's for the networks in calibration.tests, and isn't a promise for every network. The surveys

@@ -62,10 +62,14 @@ test "a common species' interval isn't much wider than its standard error calls 
 
 test "an accuracy's interval isn't much wider than its standard error calls for" {
   report = twenty_sites().survey(plan_of(2000, 10, 12, u64(each(0..10))))
-  for accuracy in [report.accuracy, report.species["deer"].accuracy, report.no_animal.accuracy] {
-    share = known(accuracy)
-    expect 1.95 < (share.value - share.low) / share.standard_error < 2.4
-    expect 1.95 < (share.high - share.value) / share.standard_error < 2.4
+  for (accuracy, readable) in [
+    (report.accuracy, 11_690.0),
+    (report.species["deer"].accuracy, 3920.0),
+    (report.no_animal.accuracy, 7760.0),
+  ] {
+    (share, one_photo) = (known(accuracy), 1.0 / readable)
+    expect 1.95 < (share.value - one_photo - share.low) / share.standard_error < 2.4
+    expect 1.95 < (share.high - one_photo - share.value) / share.standard_error < 2.4
   }
 }
 

@@ -77,11 +77,11 @@ fn Totals.reach(self, variance: F64, lean: F64) -> (F64, F64) {
 // solving margin² = z² (variance + step × margin). So a species that was never seen still gets an
 // upper limit, of about four checks' worth of photos.
 //
-// When few photos are left unchecked, that can be a fraction of one. But counts are whole numbers,
-// so an interval that narrow would show a count as certain.
+// One more photo is added, because counts are whole numbers. When few photos are left unchecked,
+// the margin could otherwise stop just short of a likely count, or show a count as certain.
 fn margin(variance: F64, step: F64) -> F64 {
   shift = z * z * step / 2.0
-  max(shift + (z * z * variance + shift * shift).sqrt(), 1.0)
+  shift + (z * z * variance + shift * shift).sqrt() + 1.0
 }
 
 data Totals {

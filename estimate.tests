@@ -70,9 +70,10 @@ test "the allowance for what was missed comes from the most thinly checked round
     Stratum { size: 5555, pilot_covers: 550, pilot: agreed, follow_up: few },
   )
 
-  // One check stands for 1,000 unchecked photos there, and the allowance is 1.96² checks' worth.
+  // One check stands for 1,000 unchecked photos there, and the allowance is 1.96² checks' worth,
+  // plus one photo.
   count = estimate_count(each([thick, thin], [thin, thick]))
-  expect is_near(count.value - count.low, 3841.6)
+  expect is_near(count.value - count.low, 3841.6 + 1.0)
 }
 
 test "a group with no hits doesn't lower the low end" {

@@ -46,8 +46,8 @@ impl Network {
             total += count.value;
             holding_truth += usize::from((count.low..=count.high).contains(&truth));
 
-            // A normal interval is 3.92 standard errors wide.
-            assert!(count.high - count.low <= 6.0 * count.standard_error.max(1.0));
+            // A normal interval is 3.92 standard errors wide, and each end has one more photo.
+            assert!(count.high - count.low - 2.0 <= 6.0 * count.standard_error.max(1.0));
         }
 
         Outcome {
@@ -81,18 +81,17 @@ fn a_species_with_one_photo_in_a_group_leans_by_under_ten_percent() {
     };
     let outcome = network.repeat(10_440, 50, 300);
     assert!(outcome.lean.abs() < 10.0, "{outcome:?}");
-    assert!(outcome.holding_truth >= 90, "{outcome:?}");
+    assert!(outcome.holding_truth >= 95, "{outcome:?}");
 }
 
-/// This is the fewest that a search found. The count can only be off by a few whole photos, which
-/// a normal distribution fits badly.
+/// The count can only be off by a few whole photos, which a normal distribution fits badly.
 #[test]
-fn with_a_handful_of_photos_unchecked_about_nine_in_ten_intervals_hold_the_truth() {
+fn with_a_handful_of_photos_unchecked_the_intervals_still_hold_the_truth() {
     let network = Network {
         group_size: 100,
         foxes_by_group: vec![11],
     };
     let outcome = network.repeat(95, 5, 5000);
     assert!(outcome.lean.abs() < 1.0, "{outcome:?}");
-    assert!(outcome.holding_truth >= 89, "{outcome:?}");
+    assert!(outcome.holding_truth >= 95, "{outcome:?}");
 }
