@@ -48,3 +48,46 @@ test "no other division has a smaller variance" (a: u8, b: u8, c: u8) {
     }
   }
 }
+
+// A plain model, which looks at every group for each check.
+fn allocate_slowly(checks: Size, demands: [Demand]) -> List<Size> {
+  var given = demands.map(each_demand => each_demand.least)
+  for _ in given.sum()..checks {
+    var best = 0, best_gain = -1.0
+    for at, Demand { most, weight, .. } in demands {
+      had = F64(given[at])
+      gain = if had == 0.0 { F64.infinity() } else { weight * weight / (had * (had + 1.0)) }
+      if given[at] < most and gain > best_gain { (best, best_gain) = (at, gain) }
+    }
+
+    given[best] += 1
+  }
+
+  given
+}
+
+type Few = Int where 0 <= it <= 6
+type Kinds = List<(Few, Few, Few)> where 1 <= it.size <= 5
+
+// A saved survey only resumes if its checks are divided just as they were, down to the ties.
+test "few groups or many get the same checks as in a plain model" (kinds: Kinds) {
+  demands = List.filled_by(each(3, 8, 60), at => {
+    (weight, least, room) = kinds[at % kinds.size]
+    demand(weight, least, least + room)
+  })
+
+  least = demands.sum(each_demand => each_demand.least)
+  checks = least + (demands.sum(each_demand => each_demand.most) - least) * each(0..=4) / 4
+  expect allocate(checks, demands) == allocate_slowly(checks, demands)
+}
+
+// This runs out of time if the work grows with the groups times the checks.
+test "very many groups are served quickly, whatever they ask for" (kinds: Kinds) {
+  demands = List.filled_by(100_000, at => {
+    (weight, least, room) = kinds[at % kinds.size]
+    demand(weight, least, least + 2 + room * room)
+  })
+
+  checks = demands.sum(each_demand => each_demand.least) + 2 * demands.size
+  expect allocate(checks, demands).sum() == checks
+}
