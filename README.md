@@ -140,3 +140,4 @@ The proofs cover the calls that return. They don't rule out a panic, which would
 - `resume` checks on every call that the rebuilt survey has exactly the saved draws. That it accepts
   a good record is tested.
 - The Rust caller is tested, with several volunteers at once and at full size, by test/hosts.sh.
+  That also times a million checks in 20,000 groups, which take a few seconds.

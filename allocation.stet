@@ -3,6 +3,9 @@
 // What one group may be given, and how strong its claim on the checks is.
 pub data Demand { least: Size, most: Size, weight: F64 } where least <= most
 
+// The variance that a group's next check would remove.
+data Bid { group: Size, gain: F64 }
+
 // Returns each group's number of checks.
 //
 // After each group has its least, the checks are handed out one at a time, each to the group where
@@ -16,31 +19,43 @@ pub fn allocate(checks: Size, demands: [Demand]) -> List<Size> {
   claim every at, demand in demands { demand.least <= result[at] <= demand.most }
 
   var given = demands.map(demand => demand.least)
-  for spent in demands.sum(demand => demand.least)..checks {
-    invariant given.size == demands.size and given.sum() == spent
+  reserved = demands.sum(demand => demand.least)
 
-    neediest = find_neediest(demands, given) else panic("there's room for every check")
-    given[neediest] += 1
+  // Each group with room for another check has one bid.
+  var bids = Heap<Bid>()
+  for group, demand in demands {
+    invariant are_bids_of(bids.items(), demands[..group], given)
+
+    if demand.bid(group, demand.least) is some(bid) { bids.push(bid, outbids) }
+  }
+
+  for spent in reserved..checks {
+    invariant given.size == demands.size and given.sum() == spent
+    invariant are_bids_of(bids.items(), demands, given)
+
+    Bid { group, .. } = bids.pop(outbids) else panic("there's room for every check")
+    given[group] += 1
+    if demands[group].bid(group, given[group]) is some(bid) { bids.push(bid, outbids) }
   }
 
   given
 }
 
-// Returns the group that gains most from one more check, or none if they're all full. A tie goes to
-// the first.
-fn find_neediest(demands: [Demand], given: [Size]) -> Size? {
-  require given.size == demands.size
-  claim if result is some(at) { at < demands.size and given[at] < demands[at].most }
-  claim if result is none { demands.sum(demand => demand.most) <= given.sum() }
-
-  var neediest: Size? = none, best_gain = 0.0
-  for at, demand in demands {
-    if given[at] >= demand.most { continue }
-    gain = variance_removed(demand.weight, given[at])
-    if neediest is none or gain > best_gain { (neediest, best_gain) = (at, gain) }
+spec fn are_bids_of(bids: [Bid], demands: [Demand], given: [Size]) -> Bool {
+  (every bid in bids { bid.group < demands.size }) and every group, demand in demands {
+    bids.count(bid => bid.group == group) == if given[group] < demand.most { 1 } else { 0 }
   }
+}
 
-  neediest
+// Returns a group's bid for one more check, or none if it's full.
+fn Demand.bid(self, group: Size, given: Size) -> Bid? {
+  if given >= @most { return none }
+  Bid { group, gain: variance_removed(@weight, given) }
+}
+
+// A tie goes to the first group.
+fn outbids(bid: Bid, other: Bid) -> Bool {
+  bid.gain > other.gain or (bid.gain == other.gain and bid.group < other.group)
 }
 
 // A group with n checks adds weight² / n to the variance. This is how much less it adds with n + 1.
