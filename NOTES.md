@@ -11,7 +11,7 @@
 - **What if there are more checks than photos?** They can't all be spent without asking twice, so
   that budget is refused, and the refusal says how many photos there are.
 - **Should the exception to rule 6 be removed?** It matters in surveys that check most of a group,
-  where a rare species can come out about 7% low. Stopping each follow-up at the photos that it
+  where a rare species can come out about 11% low. Stopping each follow-up at the photos that it
   stands for would remove it. But a variable group would then get fewer checks than its size and
   variability call for, and such a survey's saved draws wouldn't resume. So the draws are unchanged,
   and the intervals allow for the lean.

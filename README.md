@@ -93,9 +93,9 @@ a full check, where they become exact.
 - **A count can lean.** If a follow-up has more photos than its share of the group, the pilot cedes
   some of its own share to make room (NOTES.md). Rare verdicts are undercounted, and more groups
   don't average that out. With 90% checked in groups of 50, a species in a tenth of the photos came
-  out about 1% low. The worst that a search found was about 7% low, for a species with one photo in
-  a group, with 87% checked and half of each group in the pilot. The intervals are widened to allow
-  for the lean. In a report, only a group whose `pilot_covers` and `follow_up_checks` add up to its
+  out about 1% low. The worst that a search found was about 11% low, for a species with one photo
+  in a group of nine, with 82% checked and a pilot of four. The intervals are widened to allow for
+  the lean. In a report, only a group whose `pilot_covers` and `follow_up_checks` add up to its
   `photos` can have ceded any.
 - **The intervals have little width to spare.** In simulations, as few as 95% of them held the
   truth, and a search may not have found the worst case.

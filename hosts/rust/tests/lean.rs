@@ -10,11 +10,14 @@ struct Network {
     foxes_by_group: Vec<u64>,
 }
 
-/// How the fox count did over many seeds, in percent.
+/// How the fox count did over many seeds.
 #[derive(Debug)]
 struct Outcome {
+    /// These two are in percent.
     lean: f64,
     holding_truth: usize,
+    /// The most photos by which an interval was wider than its standard error calls for.
+    extra_width: f64,
 }
 
 impl Network {
@@ -35,7 +38,7 @@ impl Network {
 
     fn repeat(&self, budget: usize, pilot: usize, seeds: usize) -> Outcome {
         let truth = self.foxes_by_group.iter().sum::<u64>() as f64;
-        let (mut total, mut holding_truth) = (0.0, 0);
+        let (mut total, mut holding_truth, mut extra_width) = (0.0, 0, 0.0_f64);
         for seed in 0..seeds as u64 {
             let count = self.count_foxes(&Plan {
                 budget,
@@ -47,12 +50,14 @@ impl Network {
             holding_truth += usize::from((count.low..=count.high).contains(&truth));
 
             // A normal interval is 3.92 standard errors wide, and each end has one more photo.
-            assert!(count.high - count.low - 2.0 <= 6.0 * count.standard_error.max(1.0));
+            let ample = 6.0 * count.standard_error.max(1.0) + 2.0;
+            extra_width = extra_width.max(count.high - count.low - ample);
         }
 
         Outcome {
             lean: 100.0 * (total / seeds as f64 / truth - 1.0),
             holding_truth: 100 * holding_truth / seeds,
+            extra_width,
         }
     }
 }
@@ -68,11 +73,11 @@ fn a_common_species_leans_by_under_one_percent_and_its_intervals_allow_for_that(
         let outcome = network.repeat(45 * groups, 10, seeds);
         assert!(outcome.lean.abs() < 1.0, "{outcome:?}");
         assert!(outcome.holding_truth >= 95, "{outcome:?}");
+        assert!(outcome.extra_width == 0.0, "{outcome:?}");
     }
 }
 
-/// This is the largest lean that a search found, at about 7%. A fox in a large pilot earns its
-/// group a full check.
+/// This leans by about 7%. A fox in a large pilot earns its group a full check.
 #[test]
 fn a_species_with_one_photo_in_a_group_leans_by_under_ten_percent() {
     let network = Network {
@@ -82,6 +87,23 @@ fn a_species_with_one_photo_in_a_group_leans_by_under_ten_percent() {
     let outcome = network.repeat(10_440, 50, 300);
     assert!(outcome.lean.abs() < 10.0, "{outcome:?}");
     assert!(outcome.holding_truth >= 95, "{outcome:?}");
+    assert!(outcome.extra_width == 0.0, "{outcome:?}");
+}
+
+/// This is the largest lean that a search found. Each pilot that finds its fox cedes one photo,
+/// which on average loses a ninth of a fox from each group that has one.
+#[test]
+fn in_groups_of_nine_a_rare_species_leans_by_a_ninth() {
+    let network = Network {
+        group_size: 9,
+        foxes_by_group: [vec![0; 80], vec![1; 20]].concat(),
+    };
+    let outcome = network.repeat(740, 4, 2000);
+    assert!((-12.0..-10.0).contains(&outcome.lean), "{outcome:?}");
+    assert!(outcome.holding_truth >= 95, "{outcome:?}");
+
+    // The allowance for the lean is a quarter of a fox for each of at most 20 ceded photos.
+    assert!(outcome.extra_width <= 5.0, "{outcome:?}");
 }
 
 /// The count can only be off by a few whole photos, which a normal distribution fits badly.
@@ -94,4 +116,5 @@ fn with_a_handful_of_photos_unchecked_the_intervals_still_hold_the_truth() {
     let outcome = network.repeat(95, 5, 5000);
     assert!(outcome.lean.abs() < 1.0, "{outcome:?}");
     assert!(outcome.holding_truth >= 95, "{outcome:?}");
+    assert!(outcome.extra_width == 0.0, "{outcome:?}");
 }
