@@ -55,6 +55,16 @@ pub data GroupReport {
 // A group, its verdicts, and the photos that its pilot ceded to its follow-up.
 data Sample { group: GroupReport, pilot: List<Verdict>, follow_up: List<Verdict>, ceded: Size }
 
+// True if the pilot's due comes from the `planned` follow-up, and it ceded only what the real one
+// needed.
+spec fn Sample.cedes_only_for_room(self, planned: Int) -> Bool {
+  (photos, pilot, follow_up) = (@group.photos, @group.pilot_checks, @group.follow_up_checks)
+  due = @group.pilot_covers + @ceded
+  due * (pilot + planned) <= photos * pilot < (due + 1) * (pilot + planned)
+    and (@ceded == 0 or @group.pilot_covers + follow_up == photos)
+    and @ceded <= max(follow_up - planned, 0)
+}
+
 // Reports on a sampler that has the verdicts of both rounds of `plan`.
 pub fn summarize(plan: Plan, sampler: Sampler) -> Report {
   proved require plan.fits(sampler.sizes())
@@ -108,6 +118,9 @@ fn samples_of(plan: Plan, sampler: Sampler) -> List<Sample> {
       and sample.group.pilot_checks == sample.pilot.size
       and sample.group.follow_up_checks == sample.follow_up.size
   }
+
+  spec planned = plan.follow_up_checks(sampler.sizes(), List.filled(sampler.pools.size, 1.0))
+  claim every at, sample in result { sample.cedes_only_for_room(planned[at]) }
 
   (pilots, follow_ups) = (sampler.verdicts(:pilot), sampler.verdicts(:follow_up))
 
