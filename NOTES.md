@@ -15,6 +15,12 @@
   stands for would remove it. But a variable group would then get fewer checks than its size and
   variability call for, and such a survey's saved draws wouldn't resume. So the draws are unchanged,
   and the intervals allow for the lean.
+- **Should a volunteer's "Lynx" match a predicted "lynx"?** It doesn't. It makes a new species and
+  counts the label as wrong, and a verdict can't be changed. So callers should offer a list of
+  names. The library could instead ignore case and spacing, or refuse names outside a given list.
+- **Should a saved record name its plan?** It holds only the draws, so until the follow-up is drawn,
+  `resume` accepts another budget. That lets a survey grow, but a budget that's chosen from the
+  pilot's verdicts falls outside the reasoning behind rule 6.
 
 ## Rules that must always hold
 

@@ -70,7 +70,9 @@ A round's photos can go to many volunteers at once, and be answered in any order
 
 To survive a restart, save `survey.draws()` after each `next_round`, before you hand its photos out,
 and keep the verdicts in it up to date. `Survey::resume(&catalog, &plan, &saved)` then carries on.
-The saved draws that have no verdict are the ones still to answer.
+The saved draws that have no verdict are the ones still to answer. Save a round all at once, and
+keep the plan and the photos as they were. A record with part of a round is refused. One that has
+lost its whole last round looks like an earlier save, so that round would be requested again.
 
 ## How it works
 
@@ -102,7 +104,8 @@ a full check, where they become exact.
 
 ## What's proved
 
-- A survey never requests a photo twice, and each photo that it requests goes in the record.
+- A survey never requests a photo twice, and each photo that it requests goes in the record. After
+  a restart, that covers the draws that you gave to `resume`.
 - A budget is accepted exactly when there are photos, it covers every group's minimum, and it's no
   more than the number of photos. A group smaller than the minimum needs only its own photos.
 - Each photo is put in the group of its own site, lighting and predicted species. A report lists
