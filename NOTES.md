@@ -2,25 +2,7 @@
 
 ## Open questions about the spec
 
-- **Can a photo show two species?** The spec speaks of one predicted species, so a label and a
-  verdict each name one species, or no animal. A mixed photo needs a rule in the caller, such as
-  naming the nearest animal.
-- **Should unreadable photos be shared out among the species?** They aren't, since that would
-  assume that they look like the readable ones. They get an estimate of their own, so a species'
-  count is of the photos in which a volunteer could recognize it.
-- **What if there are more checks than photos?** They can't all be spent without asking twice, so
-  that budget is refused, and the refusal says how many photos there are.
-- **Should the exception to rule 6 be removed?** It matters in surveys that check most of a group,
-  where a rare species can come out about 11% low. Stopping each follow-up at the photos that it
-  stands for would remove it. But a variable group would then get fewer checks than its size and
-  variability call for, and such a survey's saved draws wouldn't resume. So the draws are unchanged,
-  and the intervals allow for the lean.
-- **Should a volunteer's "Lynx" match a predicted "lynx"?** It doesn't. It makes a new species and
-  counts the label as wrong, and a verdict can't be changed. So callers should offer a list of
-  names. The library could instead ignore case and spacing, or refuse names outside a given list.
-- **Should a saved record name its plan?** It holds only the draws, so until the follow-up is drawn,
-  `resume` accepts another budget. That lets a survey grow, but a budget that's chosen from the
-  pilot's verdicts falls outside the reasoning behind rule 6.
+None.
 
 ## Rules that must always hold
 
@@ -31,18 +13,31 @@
 5. Every draw is in the record, and a verdict that was given is never lost or changed.
 6. The corrected counts add up to the number of photos, and lean neither high nor low.
 7. A count is never shown as certain while there are unchecked photos that could change it.
+8. However the network is divided into parts, their photos, checks, predicted and confirmed numbers
+   add up exactly to the whole's, and their corrected counts do so apart from rounding.
+9. In a part or a comparison, an unreadable photo never counts as no animal, and no count or
+   difference is shown as certain while unchecked photos could change it.
 
 ## Other rules
 
+- A label and a verdict each name one species, or no animal. A photo of two species needs a rule in
+  the caller, such as naming the nearest animal.
 - An unreadable photo uses up its check, and isn't replaced by another.
+- Unreadable photos aren't shared out among the species. They get an estimate of their own, so a
+  species' count is of the photos in which a volunteer could recognize it.
+- A budget that's more than the number of photos is refused, and the refusal gives that number.
 - Accuracy is a share of the readable photos. It's unknown if none of the checks was readable.
 - The minimum counts the pilot, and has to be larger than it. The pilot is at least 1.
 - Sites, lighting and species are the caller's own words, compared exactly. A volunteer may name a
-  species that was never predicted, but not a blank one.
+  species that was never predicted, but not a blank one. So a volunteer's "Lynx" is a new species,
+  and makes a predicted "lynx" wrong.
 - A species that was neither predicted nor seen has no row in the report.
 - A second photo with the same id is refused.
 - The draws depend on the seed, the plan, the photos and the pilot's verdicts, and not on the order
   in which photos were added or verdicts came in.
+- A saved record holds only the draws, and not the plan. So until the follow-up is drawn, `resume`
+  accepts another budget. One that's chosen from the pilot's verdicts falls outside the reasoning
+  behind rule 6.
 - The follow-up isn't drawn until every pilot photo has a verdict, and there's no report until every
   check has one. A photo that's been lost has to be recorded as unreadable.
 - Counts are whole numbers, so an interval reaches one extra photo to each side, as far as the
@@ -52,4 +47,32 @@
   photos than that leaves, the pilot cedes just enough to make room, and the estimates can lean
   toward the follow-up's verdicts. That takes a follow-up larger than the group would get by size
   alone, and the pilot never cedes more photos than those extra checks. Each ceded photo moves a
-  count by at most one, and the interval is widened by as much as it moved.
+  count by at most one, and the interval is widened by as much as it moved. The follow-up
+  isn't capped to prevent this.
+
+### Parts, splits and comparisons
+
+- A part is the photos that match its sites, its lightings and its predicted labels. Each of the
+  three is all or a list, and a name that's listed twice counts once.
+- A part's figures mean what the whole report's do, but come from its own photos and checks alone.
+  The part that is everything has exactly the whole report's figures.
+- Every species of the whole report has a row in every part. One that wasn't seen there has a count
+  of 0, and an upper limit of at least 1 while any photo of the part is unchecked.
+- An interval stays within what the part's checks and unchecked photos allow, so a part that was
+  checked in full is exact.
+- Known names that together match no photo give an empty part, whose counts are exactly 0 and whose
+  accuracy is unknown. It can be split, into nothing, and compared with any part.
+- A split gives each site, lighting or predicted label that has photos in the part, with the report
+  that asking for it alone would give. Names are in order of their bytes, with "no animal" first.
+  Splitting 1,000 sites takes no longer than a few whole reports.
+- A comparison is the first part's corrected count per unit of effort minus the second's. Its
+  interval allows for mistakes that the checks missed, and stays within what the checks and
+  unchecked photos allow. Swapping the parts mirrors the answer.
+- A comparison has no width only when neither part has an unchecked photo. If the efforts are so far
+  apart that rounding would close its interval, each end moves out to the next floating-point
+  number. That keeps rule 9, and passes the limits above by no more than rounding.
+- An unfinished survey is refused before any other reason, even if the part's own checks are in.
+  The other reasons are an empty list, a listed name that no photo of the survey has, compared parts
+  that share a photo, an effort of 0, and a species with no row in the whole report. If several of
+  those apply, one is given. The survey stays usable.
+- A blank species isn't a label, so here too it's an invalid argument, and the call never starts.
