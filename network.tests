@@ -7,6 +7,7 @@ import ./report { Report }
 import ./sampler { Verdict }
 
 pub const deer = Verdict.shows(:animal("deer"))
+pub const fox = Verdict.shows(:animal("fox"))
 pub const lynx = Verdict.shows(:animal("lynx"))
 pub const empty = Verdict.shows(:no_animal)
 pub const unreadable = Verdict.unreadable
@@ -15,10 +16,16 @@ pub const unreadable = Verdict.unreadable
 pub data Network { catalog: Catalog = Catalog.new(), truth: List<Verdict> = [] }
 
 // Adds photos that were labeled `predicted`, given as how many would get each verdict.
-pub fn Network.add(edit self, site: Str, predicted: Label, verdicts: [(Int, Verdict)]) {
+pub fn Network.add(
+  edit self,
+  site: Str,
+  predicted: Label,
+  verdicts: [(Int, Verdict)],
+  lighting: Str = "day",
+) {
   for (count, verdict) in verdicts {
     for _ in 0..count {
-      @catalog.add(Photo { id: u64(@truth.size), site, lighting: "day", predicted })
+      @catalog.add(Photo { id: u64(@truth.size), site, lighting, predicted })
       @truth.push(verdict)
     }
   }
@@ -39,8 +46,10 @@ pub fn Network.answer_all(self, edit survey: Survey) -> List<u64> {
   requested
 }
 
-pub fn Network.survey(self, plan: Plan) -> Report {
+pub fn Network.finish(self, plan: Plan) -> Survey {
   var survey = Survey.new(@catalog, plan)
   _ = @answer_all(edit survey)
-  survey.report()
+  survey
 }
+
+pub fn Network.survey(self, plan: Plan) -> Report { @finish(plan).report() }

@@ -1,11 +1,13 @@
 // Chooses which automatically labeled wildlife photos a volunteer should check.
 //
 // Add the photos to a `Catalog`, and make a `Survey` of it. Then call `next_round` for the photos
-// to check, and `record` with each verdict, until there's no round left. `report` has the results.
+// to check, and `record` with each verdict, until there's no round left. `report` has the results,
+// and `report_on` has those of one part of the network.
 
 import ./catalog { Catalog, PhotoId }
+import ./parts { BadPart, Part }
 import ./plan { Plan, Refusal, pilot_leaves_enough, variability }
-import ./report { Report, summarize }
+import ./report { PartReport, Report, samples_of, summarize }
 import ./sampler {
   BadVerdict, Draw, Round, Sampler, Verdict, adds_draws, answered_in, drawn_from, piloted,
 }
@@ -244,8 +246,7 @@ export fn Survey.report(self) -> Report fails Unfinished {
     }
   }
 
-  checks_left = @plan.budget - @sampler.draws.count((_, draw) => draw.verdict is not none)
-  if checks_left > 0 { fail Unfinished { checks_left } }
+  @check_finished()
 
   prove @stage is :follow_up
     or @sampler.sizes().sum(size => @plan.pilot_checks(size)) == @plan.budget
@@ -268,4 +269,16 @@ export fn Survey.report(self) -> Report fails Unfinished {
   }
 
   summarize(@plan, @sampler)
+}
+
+fn Survey.check_finished(self) fails Unfinished {
+  checks_left = @plan.budget - @sampler.draws.count((_, draw) => draw.verdict is not none)
+  if checks_left > 0 { fail Unfinished { checks_left } }
+}
+
+// Returns the figures of one part of the network, from that part's own photos and checks. The whole
+// survey has to be finished. A small part has few checks, and so has wide intervals.
+export fn Survey.report_on(self, part: Part) -> PartReport fails Unfinished | BadPart {
+  @check_finished()
+  parts.report_on(part, samples_of(@plan, @sampler))
 }

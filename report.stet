@@ -20,6 +20,18 @@ pub data Report {
   draws: List<Draw>,
 }
 
+// What a survey found in one part of the network. Each figure means what it does in a `Report`, but
+// comes from the part's own photos and checks alone.
+pub data PartReport {
+  photos: Size,
+  checks: Size,
+  accuracy: Estimate?,
+  // Each species of the whole report, even if it was neither predicted nor seen in this part.
+  species: Map<Species, LabelCount>,
+  no_animal: LabelCount,
+  unreadable: UnreadableCount,
+}
+
 // How many photos show one species, or no animal.
 pub data LabelCount {
   // The photos that were given this label automatically.
@@ -53,7 +65,7 @@ pub data GroupReport {
 }
 
 // A group, its verdicts, and the photos that its pilot ceded to its follow-up.
-data Sample { group: GroupReport, pilot: List<Verdict>, follow_up: List<Verdict>, ceded: Size }
+pub data Sample { group: GroupReport, pilot: List<Verdict>, follow_up: List<Verdict>, ceded: Size }
 
 // True if the pilot's due comes from the `planned` follow-up, and it ceded only what the real one
 // needed.
@@ -87,25 +99,39 @@ pub fn summarize(plan: Plan, sampler: Sampler) -> Report {
   claim result.photos == sampler.pools.sum(pool => pool.size)
 
   samples = samples_of(plan, sampler)
-  draws = sampler.draws.values()
-  var species = Map<Species, LabelCount>()
-  for name in species_in(samples) { species[name] = count_label(:animal(name), samples, draws) }
-
+  whole = summarize_part(samples, species_in(samples))
   Report {
-    photos: sampler.sizes().sum(),
-    accuracy: accuracy_in(samples),
-    species,
-    no_animal: count_label(:no_animal, samples, draws),
-    unreadable: UnreadableCount {
-      confirmed: draws.count(draw => draw.verdict == :unreadable),
-      corrected: estimate_verdict(:unreadable, samples),
-    },
+    photos: whole.photos,
+    accuracy: whole.accuracy,
+    species: whole.species,
+    no_animal: whole.no_animal,
+    unreadable: whole.unreadable,
     groups: samples.map(sample => sample.group),
-    draws,
+    draws: sampler.draws.values(),
   }
 }
 
-fn samples_of(plan: Plan, sampler: Sampler) -> List<Sample> {
+// Reports on the groups that `samples` are of, with a row for each of `names`.
+pub fn summarize_part(samples: [Sample], names: [Species]) -> PartReport {
+  var species = Map<Species, LabelCount>()
+  for name in names { species[name] = count_label(:animal(name), samples) }
+
+  PartReport {
+    photos: samples.sum(sample => sample.group.photos),
+    checks: samples.sum(sample => sample.pilot.size + sample.follow_up.size),
+    accuracy: accuracy_in(samples),
+    species,
+    no_animal: count_label(:no_animal, samples),
+    unreadable: UnreadableCount {
+      confirmed: count_confirmed(:unreadable, samples),
+      corrected: estimate_verdict(:unreadable, samples),
+    },
+  }
+}
+
+// Returns every group's sample. A part has to be chosen from these, since how many photos a pilot
+// stands for depends on the whole network's plan.
+pub fn samples_of(plan: Plan, sampler: Sampler) -> List<Sample> {
   proved require plan.fits(sampler.sizes())
   claim result.size == sampler.pools.size
   claim every at, sample in result {
@@ -173,7 +199,8 @@ fn pilot_share(size: Size, pilot: Size, by_size_alone: Size, follow_up: Size) ->
   (min(due, room), max(due - room, 0))
 }
 
-fn species_in(samples: [Sample]) -> List<Species> {
+// Returns each species that was predicted or seen, in order.
+pub fn species_in(samples: [Sample]) -> List<Species> {
   var names = Set<Species>()
   for sample in samples {
     if sample.group.key.predicted is :animal(name) { names.add(name) }
@@ -185,16 +212,29 @@ fn species_in(samples: [Sample]) -> List<Species> {
   names.keys().sorted()
 }
 
-fn count_label(label: Label, samples: [Sample], draws: [Draw]) -> LabelCount {
-  claim result.is_of(label, samples.map(sample => sample.group), draws)
+fn count_label(label: Label, samples: [Sample]) -> LabelCount {
+  claim result.predicted == samples.sum(sample => if sample.group.key.predicted == label {
+    sample.group.photos
+  } else {
+    0
+  })
+
+  claim result.confirmed == count_confirmed(:shows(label), samples)
 
   labeled = samples.filter(sample => sample.group.key.predicted == label)
   LabelCount {
     predicted: labeled.sum(sample => sample.group.photos),
-    confirmed: draws.count(draw => draw.verdict == :shows(label)),
+    confirmed: count_confirmed(:shows(label), samples),
     corrected: estimate_verdict(:shows(label), samples),
     accuracy: accuracy_in(labeled),
   }
+}
+
+// Counts the checks that got this verdict.
+fn count_confirmed(wanted: Verdict, samples: [Sample]) -> Size {
+  samples.sum(sample => {
+    tally_verdict(wanted, sample.pilot).hits + tally_verdict(wanted, sample.follow_up).hits
+  })
 }
 
 // Estimates how many photos would get this verdict.

@@ -1,0 +1,95 @@
+// Reports on parts of the network. A part is made of whole groups, each with a sample of its own.
+
+import ./catalog { GroupKey, Label }
+import ./report { PartReport, Sample, species_in, summarize_part }
+
+// The photos that match all three lists. A list that's none matches every photo, and a name that's
+// listed twice counts once. Names are compared exactly.
+pub data Part {
+  sites: List<Text>? = none,
+  lightings: List<Text>? = none,
+  predicted: List<Label>? = none,
+}
+
+// What photos are grouped by.
+pub type Attribute = site | lighting | predicted
+
+// A site, a lighting or a predicted label.
+pub type Name = site(Text) | lighting(Text) | predicted(Label)
+
+Name is Shown {
+  fn text(self) -> Text {
+    match self {
+      :site(site) => "the site \"{site}\""
+      :lighting(lighting) => "the lighting \"{lighting}\""
+      :predicted(:animal(species)) => "the predicted label \"{species}\""
+      :predicted(:no_animal) => "a prediction of no animal"
+    }
+  }
+}
+
+// Why a part was refused.
+pub type BadPart =
+  | empty_list(Attribute)
+  // No photo of the survey has this name.
+  | unknown_name(Name)
+
+BadPart is Shown {
+  fn text(self) -> Text {
+    match self {
+      :empty_list(:site) => "the list of sites is empty"
+      :empty_list(:lighting) => "the list of lightings is empty"
+      :empty_list(:predicted) => "the list of predicted labels is empty"
+      :unknown_name(name) => "no photo of the survey has {name.text()}"
+    }
+  }
+}
+
+// Reports on a part of the network whose groups have these `samples`.
+pub fn report_on(part: Part, samples: [Sample]) -> PartReport fails BadPart {
+  part.check(samples)
+  summarize_part(part.select(samples), species_in(samples))
+}
+
+// Refuses what's probably a slip, and would otherwise pass for a part with no animals in it.
+fn Part.check(self, samples: [Sample]) fails BadPart {
+  for attribute in Attribute.all {
+    names = @listed(attribute) else continue
+    if names.is_empty() { fail :empty_list(attribute) }
+
+    known = Set.of(samples.map(sample => name_of(sample.group.key, attribute)))
+    if names.first_where(name => not known.has(name)) is some(name) { fail :unknown_name(name) }
+  }
+}
+
+fn Part.listed(self, attribute: Attribute) -> List<Name>? {
+  match attribute {
+    :site => (try @sites).map(site => Name.site(site))
+    :lighting => (try @lightings).map(lighting => Name.lighting(lighting))
+    :predicted => (try @predicted).map(label => Name.predicted(label))
+  }
+}
+
+fn name_of(key: GroupKey, attribute: Attribute) -> Name {
+  match attribute {
+    :site => :site(key.site)
+    :lighting => :lighting(key.lighting)
+    :predicted => :predicted(key.predicted)
+  }
+}
+
+// Returns the samples of the groups that are in the part.
+fn Part.select(self, samples: [Sample]) -> List<Sample> {
+  // A list may have thousands of names, so it isn't searched for each group.
+  sites = @sites.map(names => Set.of(names))
+  lightings = @lightings.map(names => Set.of(names))
+  labels = @predicted.map(names => Set.of(names))
+  samples.filter(sample => {
+    key = sample.group.key
+    allows(sites, key.site) and allows(lightings, key.lighting) and allows(labels, key.predicted)
+  })
+}
+
+fn allows<T: Key>(listed: Set<T>?, name: T) -> Bool {
+  if listed is some(names) { names.has(name) } else { true }
+}
