@@ -1,7 +1,9 @@
 import ./estimate { Estimate }
+import ./model { exactly, expect_ratio, photos_behind }
 import ./network { Network, deer, empty, fox, lynx, plan_of, unreadable }
 import ./photocheck { Survey, Unfinished }
-import ./report { LabelCount, UnreadableCount }
+import ./report { LabelCount, Report, UnreadableCount }
+import ./sampler { Draw, Verdict }
 
 const ridge = Part { sites: ["ridge"] }
 const marsh = Part { sites: ["marsh"] }
@@ -31,10 +33,6 @@ fn piloted() -> Survey {
   pilot = survey.next_round() else panic("there's a pilot")
   for photo in pilot { survey.record(photo, network.truth[Int(photo)]) }
   survey
-}
-
-fn exactly(value: F64) -> Estimate {
-  Estimate { value, standard_error: 0.0, low: value, high: value }
 }
 
 test "a site's figures come from its own photos and checks" (seed: u64) {
@@ -118,4 +116,149 @@ test "no animal is refused as a predicted label if it was only seen" {
 test "an unfinished survey is refused before any other reason" {
   part = each(pond, Part { sites: [] }, Part { sites: ["Ridge"] })
   expect piloted().report_on(part) fails Unfinished { checks_left: 45 }
+}
+
+const labels: List<Label> = [:no_animal, :animal("deer"), :animal("lynx")]
+
+// With so few choices, groups usually share a site, a lighting or a label with others.
+type Pick = Int where 0 <= it <= 2
+data Batch { site: Pick, is_night: Bool, label: Pick, shown: Pick, more: Pick, blurred: Pick }
+type Batches = List<Batch> where 1 <= it.size <= 8
+type Quarters = Int where 0 <= it <= 4
+
+// Surveys the batches, and checks so many quarters of the photos that the minimums leave.
+fn survey_of(
+  batches: Batches,
+  quarters: Quarters,
+  seed: u64,
+  blur: Verdict = unreadable,
+) -> Survey {
+  var network = Network {}
+  for Batch { site, is_night, label, shown, more, blurred } in batches {
+    verdicts = [(1 + 6 * more, Verdict.shows(labels[shown])), (more, deer), (blurred, blur)]
+    network.add("{site}", labels[label], verdicts, if is_night { "night" } else { "day" })
+  }
+
+  needed = network.catalog.members.values().sum(photos => min(photos.size, 3))
+  network.finish(plan_of(needed + (network.truth.size - needed) * quarters / 4, 2, 3, seed))
+}
+
+// A part that lists the names of some of the report's groups, or has no list where none is chosen.
+fn part_of(whole: Report, choices: (u8, u8, u8)) -> Part {
+  keys = whole.groups.map(group => group.key)
+  Part {
+    sites: some_of(keys.map(key => key.site), choices.0),
+    lightings: some_of(keys.map(key => key.lighting), choices.1),
+    predicted: some_of(keys.map(key => key.predicted), choices.2),
+  }
+}
+
+fn some_of<T: Copy + Owned>(names: [T], bits: u8) -> List<T>? {
+  var chosen = List<T>()
+  for at, name in names {
+    if (bits >> at) & 1 == 1 { chosen.push(name) }
+  }
+
+  if chosen.is_empty() { none } else { chosen }
+}
+
+fn is_in(part: Part, key: GroupKey) -> Bool {
+  (part.sites else [key.site]).has(key.site)
+    and (part.lightings else [key.lighting]).has(key.lighting)
+    and (part.predicted else [key.predicted]).has(key.predicted)
+}
+
+fn rows_of(report: PartReport) -> List<(Label, LabelCount)> {
+  [(Label.no_animal, report.no_animal)]
+    + report.species.map((name, row) => (Label.animal(name), row))
+}
+
+test "the part that is everything has exactly the whole report's figures" (
+  batches: Batches,
+  quarters: Quarters,
+  seed: u64,
+) {
+  survey = survey_of(batches, quarters, seed)
+  whole = survey.report()
+  expect survey.report_on(each(Part {}, part_of(whole, (255, 255, 255)))) == PartReport {
+    photos: whole.photos,
+    checks: whole.draws.size,
+    accuracy: whole.accuracy,
+    species: whole.species,
+    no_animal: whole.no_animal,
+    unreadable: whole.unreadable,
+  }
+}
+
+fn expect_count(count: Estimate, value: F64, confirmed: Int, unchecked: Int) {
+  expect (count.value - value).abs() < 1e-9
+  expect F64(confirmed) <= count.low <= count.value <= count.high <= F64(confirmed + unchecked)
+  expect (count.low.ceil() < count.high.floor()) == (unchecked > 0)
+}
+
+test "every number in a part's report agrees with a plain model" (
+  batches: Batches,
+  quarters: Quarters,
+  seed: u64,
+  choices: (u8, u8, u8),
+) {
+  survey = survey_of(batches, quarters, seed)
+  whole = survey.report()
+  part = part_of(whole, choices)
+  report = survey.report_on(part)
+
+  // The model sees nothing of the record but the part's own draws.
+  groups = whole.groups.filter(group => is_in(part, group.key))
+  own = Report { ..whole, draws: whole.draws.filter(draw => is_in(part, key_of(whole, draw))) }
+  unchecked = report.photos - report.checks
+  expect report.photos == groups.sum(group => group.photos) and report.checks == own.draws.size
+  expect report.species.keys() == whole.species.keys()
+
+  readable = photos_behind(own, draw => draw.verdict != unreadable)
+  right = photos_behind(own, draw => draw.verdict == :shows(key_of(whole, draw).predicted))
+  expect_ratio(report.accuracy, right, readable)
+
+  blurred = report.unreadable
+  expect blurred.confirmed == own.draws.count(draw => draw.verdict == unreadable)
+  expect_count(blurred.corrected, F64(report.photos) - readable, blurred.confirmed, unchecked)
+
+  for (label, row) in rows_of(report) {
+    labeled = groups.filter(group => group.key.predicted == label)
+    expect row.predicted == labeled.sum(group => group.photos)
+    expect row.confirmed == own.draws.count(draw => draw.verdict == :shows(label))
+
+    shown = photos_behind(own, draw => draw.verdict == :shows(label))
+    expect_count(row.corrected, shown, row.confirmed, unchecked)
+
+    with_label = Report {
+      ..own,
+      draws: own.draws.filter(draw => key_of(whole, draw).predicted == label),
+    }
+
+    expect_ratio(
+      row.accuracy,
+      photos_behind(with_label, draw => draw.verdict == :shows(label)),
+      photos_behind(with_label, draw => draw.verdict != unreadable),
+    )
+  }
+}
+
+fn key_of(whole: Report, draw: Draw) -> GroupKey { whole.groups[draw.group].key }
+
+test "a part's counts are the same if its unreadable photos turn out to be foxes" (
+  batches: Batches,
+  quarters: Quarters,
+  seed: u64,
+  choices: (u8, u8, u8),
+) {
+  survey = survey_of(batches, quarters, seed)
+  part = part_of(survey.report(), choices)
+  report = survey.report_on(part)
+  with_foxes = survey_of(batches, quarters, seed, blur: fox).report_on(part)
+
+  expect report.no_animal.corrected == with_foxes.no_animal.corrected
+  for name, row in report.species { expect row.corrected == with_foxes.species[name].corrected }
+  if with_foxes.species.get("fox") is some(foxes) {
+    expect report.unreadable.corrected == foxes.corrected
+  }
 }

@@ -1,8 +1,5 @@
+import ./model { exactly, expect_ratio, photos_behind }
 import ./network { Network, deer, empty, lynx, plan_of, unreadable }
-
-fn exactly(value: F64) -> Estimate {
-  Estimate { value, standard_error: 0.0, low: value, high: value }
-}
 
 // 60 photos. No lynx was predicted, and the boar that were predicted aren't there.
 fn mixed_network(blurred: Verdict = unreadable) -> Network {
@@ -149,29 +146,6 @@ test "a label's photos and accuracy come from all of its groups, each by its siz
   expect report.species["deer"].accuracy?.value == 350.0 / 400.0
   expect report.no_animal.accuracy?.value == 100.0 / 400.0
   expect report.accuracy?.value == 450.0 / 800.0
-}
-
-// A plain model of the estimates, which works from the record, a draw at a time. It returns how
-// many photos the chosen draws stand for.
-fn photos_behind(report: Report, is_chosen: fn(Draw) -> Bool) -> F64 {
-  var photos = 0.0
-  for draw in report.draws.filter(is_chosen) {
-    group = report.groups[draw.group]
-    covered = match draw.round {
-      :pilot => group.pilot_covers
-      :follow_up => group.photos - group.pilot_covers
-    }
-
-    alike = report.draws.count(other => other.group == draw.group and other.round == draw.round)
-    photos += F64(covered) / F64(alike)
-  }
-
-  photos
-}
-
-fn expect_ratio(share: Estimate?, part: F64, whole: F64) {
-  expect (share is none) == (whole == 0.0)
-  if share is some(estimate) { expect (estimate.value - part / whole).abs() < 1e-9 }
 }
 
 // With so few choices, a label is usually predicted in several groups.
