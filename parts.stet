@@ -28,6 +28,9 @@ Name is Shown {
   }
 }
 
+// The photos of a split part that have one name.
+pub data NamedPart { name: Name, report: PartReport }
+
 // Why a part was refused.
 pub type BadPart =
   | empty_list(Attribute)
@@ -49,6 +52,25 @@ BadPart is Shown {
 pub fn report_on(part: Part, samples: [Sample]) -> PartReport fails BadPart {
   part.check(samples)
   summarize_part(part.select(samples), species_in(samples))
+}
+
+// Reports on each name that has photos in the part, in order.
+pub fn split(part: Part, attribute: Attribute, samples: [Sample]) -> List<NamedPart> fails BadPart {
+  part.check(samples)
+  species = species_in(samples)
+  by_name = part.select(samples).group_by(sample => name_of(sample.group.key, attribute))
+
+  var pieces = by_name.map((name, own) => NamedPart { name, report: summarize_part(own, species) })
+  pieces.sort_by(piece => piece.name.order())
+  pieces
+}
+
+// A key to sort one attribute's names by.
+fn Name.order(self) -> Str {
+  match self {
+    :site(text) | :lighting(text) => text
+    :predicted(label) => label.order()
+  }
 }
 
 // Refuses what's probably a slip, and would otherwise pass for a part with no animals in it.

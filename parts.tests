@@ -88,11 +88,70 @@ test "known names that match no photo together give an empty part" (seed: u64) {
   }
 }
 
+test "a split by site gives each site's own report, in order" (seed: u64) {
+  survey = finished(seed)
+  pieces = survey.split(Part {}, :site)
+
+  expect pieces.map(piece => piece.name) == [:site("marsh"), :site("pond"), :site("ridge")]
+  expect pieces.map(piece => piece.report)
+    == [marsh, pond, ridge].map(part => survey.report_on(part))
+  expect pieces.sum(piece => piece.report.checks) == 60
+}
+
+test "a split gives only the names that have photos in the part" (seed: u64) {
+  survey = finished(seed)
+  expect survey.split(night, :site).map(piece => piece.name) == [:site("marsh"), :site("ridge")]
+  expect survey.split(Part { ..night, sites: ["pond"] }, each(Attribute.all)).is_empty()
+}
+
+test "a split by label shows what each label is mistaken for" (seed: u64) {
+  survey = finished(seed)
+  pieces = survey.split(Part {}, :predicted)
+  expect pieces.map(piece => piece.name)
+    == [:predicted(:no_animal), :predicted(:animal("deer")), :predicted(:animal("lynx"))]
+
+  labeled_deer = pieces[1].report
+  expect labeled_deer.photos == 200 and labeled_deer.unreadable.corrected.value == 40.0
+  expect labeled_deer.species["deer"].corrected.value == 100.0
+  expect labeled_deer.species["fox"].corrected.value == 60.0
+  expect labeled_deer.accuracy?.value == 0.625
+  expect labeled_deer.accuracy == survey.report().species["deer"].accuracy
+}
+
+test "names are in order even if the first site doesn't have the first of them" {
+  var network = Network {}
+  network.add("bog", :animal("ant"), [(1, deer)], lighting: "night")
+  network.add("ridge", :animal("Yak"), [(1, deer)], lighting: "day")
+  network.add("river", :no_animal, [(1, deer)], lighting: "")
+  survey = network.finish(plan_of(3, 1, 2))
+
+  expect survey.split(Part {}, :lighting).map(piece => piece.name)
+    == [:lighting(""), :lighting("day"), :lighting("night")]
+  expect survey.split(Part {}, :predicted).map(piece => piece.name)
+    == [:predicted(:no_animal), :predicted(:animal("Yak")), :predicted(:animal("ant"))]
+}
+
+test "a survey that was saved and resumed gives the same parts" (seed: u64) {
+  survey = finished(seed)
+  resumed = Survey.resume(three_sites().catalog, plan_of(60, 3, 5, seed), survey.draws())
+  site_lists: List<List<Text>> = [["ridge", "marsh", "ridge"], ["marsh"], ["pond"]]
+  for sites in site_lists {
+    expect resumed.report_on(Part { ..night, sites }) == survey.report_on(Part { ..night, sites })
+  }
+
+  for part in [Part {}, night, Part { ..night, sites: ["pond"] }] {
+    for attribute in Attribute.all {
+      expect resumed.split(part, attribute) == survey.split(part, attribute)
+    }
+  }
+}
+
 test "an empty list is refused" {
   survey = finished()
   expect survey.report_on(Part { sites: [] }) fails :empty_list(:site)
   expect survey.report_on(Part { ..ridge, lightings: [] }) fails :empty_list(:lighting)
   expect survey.report_on(Part { ..ridge, predicted: [] }) fails :empty_list(:predicted)
+  expect survey.split(Part { sites: [] }, :lighting) fails :empty_list(:site)
 }
 
 test "a name that no photo has is refused, and given back" {
@@ -104,6 +163,7 @@ test "a name that no photo has is refused, and given back" {
   )
 
   expect finished().report_on(part) fails :unknown_name(name)
+  expect finished().split(part, :site) fails :unknown_name(name)
 }
 
 test "no animal is refused as a predicted label if it was only seen" {
@@ -116,6 +176,7 @@ test "no animal is refused as a predicted label if it was only seen" {
 test "an unfinished survey is refused before any other reason" {
   part = each(pond, Part { sites: [] }, Part { sites: ["Ridge"] })
   expect piloted().report_on(part) fails Unfinished { checks_left: 45 }
+  expect piloted().split(part, :site) fails Unfinished { checks_left: 45 }
 }
 
 const labels: List<Label> = [:no_animal, :animal("deer"), :animal("lynx")]
@@ -261,4 +322,65 @@ test "a part's counts are the same if its unreadable photos turn out to be foxes
   if with_foxes.species.get("fox") is some(foxes) {
     expect report.unreadable.corrected == foxes.corrected
   }
+}
+
+fn narrowed(part: Part, name: Name) -> Part {
+  match name {
+    :site(site) => Part { ..part, sites: [site] }
+    :lighting(lighting) => Part { ..part, lightings: [lighting] }
+    :predicted(label) => Part { ..part, predicted: [label] }
+  }
+}
+
+fn expect_adds_up(pieces: [PartReport], whole: PartReport) {
+  expect pieces.sum(piece => piece.photos) == whole.photos
+  expect pieces.sum(piece => piece.checks) == whole.checks
+  expect pieces.sum(piece => piece.unreadable.confirmed) == whole.unreadable.confirmed
+  expect_total(pieces.map(piece => piece.unreadable.corrected), whole.unreadable.corrected)
+
+  for at, (_, total) in rows_of(whole) {
+    rows = pieces.map(piece => rows_of(piece)[at].1)
+    expect rows.sum(row => row.predicted) == total.predicted
+    expect rows.sum(row => row.confirmed) == total.confirmed
+    expect_total(rows.map(row => row.corrected), total.corrected)
+  }
+}
+
+fn expect_total(counts: [Estimate], total: Estimate) {
+  var sum = 0.0
+  for count in counts { sum += count.value }
+  expect (sum - total.value).abs() < 1e-9
+}
+
+test "a split's parts are what asking for each would give, and add up to the part" (
+  batches: Batches,
+  quarters: Quarters,
+  seed: u64,
+  choices: (u8, u8, u8),
+  attribute: Attribute,
+) {
+  survey = survey_of(batches, quarters, seed)
+  part = part_of(survey.report(), choices)
+  pieces = survey.split(part, attribute)
+
+  for piece in pieces {
+    expect piece.report.photos > 0 and piece.report == survey.report_on(narrowed(part, piece.name))
+  }
+
+  expect_adds_up(pieces.map(piece => piece.report), survey.report_on(part))
+}
+
+test "parts add up to the whole, even if each site is divided in its own way" (
+  batches: Batches,
+  quarters: Quarters,
+  seed: u64,
+  attributes: [Attribute; 3],
+) {
+  survey = survey_of(batches, quarters, seed)
+  var pieces = List<PartReport>()
+  for at, site in survey.split(Part {}, :site) {
+    pieces += survey.split(narrowed(Part {}, site.name), attributes[at]).map(piece => piece.report)
+  }
+
+  expect_adds_up(pieces, survey.report_on(Part {}))
 }

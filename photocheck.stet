@@ -2,10 +2,10 @@
 //
 // Add the photos to a `Catalog`, and make a `Survey` of it. Then call `next_round` for the photos
 // to check, and `record` with each verdict, until there's no round left. `report` has the results,
-// and `report_on` has those of one part of the network.
+// and `report_on` and `split` have those of parts of the network.
 
 import ./catalog { Catalog, PhotoId }
-import ./parts { BadPart, Part }
+import ./parts { Attribute, BadPart, NamedPart, Part }
 import ./plan { Plan, Refusal, pilot_leaves_enough, variability }
 import ./report { PartReport, Report, samples_of, summarize }
 import ./sampler {
@@ -281,4 +281,13 @@ fn Survey.check_finished(self) fails Unfinished {
 export fn Survey.report_on(self, part: Part) -> PartReport fails Unfinished | BadPart {
   @check_finished()
   parts.report_on(part, samples_of(@plan, @sampler))
+}
+
+// Splits a part by site, lighting or predicted label. Returns each name that has photos in the
+// part, with what `report_on` would give for just those. The names are in order, with "no animal"
+// first.
+export fn Survey.split(self, part: Part, attribute: Attribute) -> List<NamedPart>
+    fails Unfinished | BadPart {
+  @check_finished()
+  parts.split(part, attribute, samples_of(@plan, @sampler))
 }
