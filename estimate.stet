@@ -1,4 +1,5 @@
-// Estimates a count or a share, and its uncertainty, from samples that were drawn in two rounds.
+// Estimates a count, a share or a difference, and its uncertainty, from samples that were drawn in
+// two rounds.
 //
 // The rounds aren't simply pooled. A pilot that found mistakes is diluted by a large follow-up, and
 // one that found none isn't, so pooling hides mistakes, and more groups don't average that out.
@@ -40,8 +41,8 @@ pub fn estimate_count(strata: [Stratum]) -> Estimate {
   Estimate {
     value: totals.hits,
     standard_error: variance.sqrt(),
-    low: max(totals.hits - below, totals.seen_hits),
-    high: min(totals.hits + above, totals.seen_hits + totals.unchecked),
+    low: max(totals.hits - below.total(), totals.seen_hits),
+    high: min(totals.hits + above.total(), totals.seen_hits + totals.unchecked),
   }
 }
 
@@ -60,15 +61,90 @@ pub fn estimate_share(strata: [Stratum]) -> Estimate? {
   Estimate {
     value,
     standard_error: variance.sqrt() / whole,
-    low: max((totals.hits - below) / whole, least),
-    high: min((totals.hits + above) / whole, most),
+    low: max((totals.hits - below.total()) / whole, least),
+    high: min((totals.hits + above.total()) / whole, most),
   }
 }
 
-// Returns how far an interval reaches below its estimate and above it, in photos. A lean adds up
-// over the groups faster than the margin does, so it needs an allowance of its own.
-fn Totals.reach(self, variance: F64, lean: F64) -> (F64, F64) {
-  (margin(variance, @step_down) + max(lean, 0.0), margin(variance, @step_up) + max(-lean, 0.0))
+// A count per unit of effort, to be compared with another.
+pub type Rate {
+  value: F64,
+  standard_error: F64,
+  // What it would be if none of the unchecked photos were hits, and if they all were.
+  least: F64,
+  most: F64,
+  below: Reach,
+  above: Reach,
+}
+
+pub fn estimate_rate(strata: [Stratum], effort: u64) -> Rate {
+  require effort > 0
+
+  totals = add_up(strata)
+  variance = variance_of(strata, 0.0)
+  (below, above) = totals.reach(variance, lean_of(strata, 0.0))
+  (least, most, units) = (totals.seen_hits, totals.seen_hits + totals.unchecked, F64(effort))
+  Rate {
+    value: totals.hits / units,
+    standard_error: variance.sqrt() / units,
+    least: least / units,
+    most: most / units,
+    below: below.within(totals.hits - least).per(units),
+    above: above.within(most - totals.hits).per(units),
+  }
+}
+
+// Estimates the first rate minus the second. They mustn't share a group, since their errors are
+// taken to be unrelated.
+pub fn estimate_difference(first: Rate, second: Rate) -> Estimate {
+  value = first.value - second.value
+  var low = max(value - joint_reach(first.below, second.above), first.least - second.most)
+  var high = min(value + joint_reach(first.above, second.below), first.most - second.least)
+
+  // If one effort is vastly larger than the other, rounding can lose all of its uncertainty.
+  if low == high and (first.least < first.most or second.least < second.most) {
+    low = low.nextafter(-F64.infinity())
+    high = high.nextafter(F64.infinity())
+  }
+
+  Estimate { value, standard_error: first.standard_error.hypot(second.standard_error), low, high }
+}
+
+// Two draws are seldom both unlucky, so their margins add as squares, as in Newcombe's interval.
+// The allowances aren't for luck, so they add in full.
+fn joint_reach(one: Reach, other: Reach) -> F64 {
+  one.margin.hypot(other.margin) + (one.whole_photo + other.whole_photo) + (one.lean + other.lean)
+}
+
+// How far an interval reaches to one side of its estimate.
+data Reach {
+  margin: F64,
+  // One more photo is added, because counts are whole numbers. When few photos are left unchecked,
+  // the margin could otherwise stop just short of a likely count, or show a count as certain.
+  whole_photo: F64 = 1.0,
+  // A lean adds up over the groups faster than the margin does, so it needs an allowance of its
+  // own.
+  lean: F64,
+}
+
+fn Reach.total(self) -> F64 { @margin + @whole_photo + @lean }
+
+// Limits the allowances to the room that the checks leave, so that a count adds none to a
+// difference on a side where it can't be wrong. Limiting the margin too would give under 95% for
+// small parts.
+fn Reach.within(self, room: F64) -> Reach {
+  Reach { ..self, whole_photo: min(@whole_photo, room), lean: min(@lean, room) }
+}
+
+fn Reach.per(self, units: F64) -> Reach {
+  Reach { margin: @margin / units, whole_photo: @whole_photo / units, lean: @lean / units }
+}
+
+// Returns how far an interval reaches below its estimate and above it, in photos.
+fn Totals.reach(self, variance: F64, lean: F64) -> (Reach, Reach) {
+  below = Reach { margin: margin(variance, @step_down), lean: max(lean, 0.0) }
+  above = Reach { margin: margin(variance, @step_up), lean: max(-lean, 0.0) }
+  (below, above)
 }
 
 // Returns how far the luck of the draw may put the truth from an estimate, in photos.
@@ -76,12 +152,9 @@ fn Totals.reach(self, variance: F64, lean: F64) -> (F64, F64) {
 // As in Wilson's interval, it uses the variance that there would be at the interval's end, by
 // solving margin² = z² (variance + step × margin). So a species that was never seen still gets an
 // upper limit, of about four checks' worth of photos.
-//
-// One more photo is added, because counts are whole numbers. When few photos are left unchecked,
-// the margin could otherwise stop just short of a likely count, or show a count as certain.
 fn margin(variance: F64, step: F64) -> F64 {
   shift = z * z * step / 2.0
-  shift + (z * z * variance + shift * shift).sqrt() + 1.0
+  shift + (z * z * variance + shift * shift).sqrt()
 }
 
 data Totals {

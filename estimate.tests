@@ -250,3 +250,157 @@ test "an interval holds its estimate, and is a point only if every photo was che
     expect (share.low == share.high) == (unchecked == 0)
   }
 }
+
+fn difference_of(
+  first: [Stratum],
+  first_effort: u64,
+  second: [Stratum],
+  second_effort: u64,
+) -> Estimate {
+  estimate_difference(estimate_rate(first, first_effort), estimate_rate(second, second_effort))
+}
+
+test "a difference's standard error and interval are close to the textbook's" {
+  // These are 80% of 7,000 checks against 60% of 8,000, with 1,000 photos for each unit of effort.
+  first = [evenly(tally(2800, 700), tally(2800, 700))]
+  second = [evenly(tally(2400, 1600), tally(2400, 1600))]
+  difference = difference_of(first, 7000, second, 8000)
+  textbook = 1000.0 * (0.8 * 0.2 / 7000.0 + 0.6 * 0.4 / 8000.0).sqrt()
+
+  expect is_near(difference.value, 200.0)
+    and (difference.standard_error / textbook - 1.0).abs() < 0.001
+  expect 1.96 < (difference.value - difference.low) / textbook < 2.0
+  expect 1.96 < (difference.high - difference.value) / textbook < 2.0
+}
+
+test "a difference allows for what each side's checks missed" {
+  never_seen = [evenly(tally(0, 10), tally(0, 90), weight: 1001)]
+  always_seen = [evenly(tally(10, 0), tally(90, 0), weight: 1001)]
+
+  // Each allowance is 1.96² checks' worth of photos, plus one photo, over that side's effort.
+  both_absent = difference_of(never_seen, 2, never_seen, 10)
+  expect both_absent.value == 0.0 and both_absent.standard_error == 0.0
+  expect is_near(both_absent.low, -3842.6 / 10.0) and is_near(both_absent.high, 3842.6 / 2.0)
+
+  // Here both sides' misses would lower it.
+  opposed = difference_of(always_seen, 3, never_seen, 4)
+  expect opposed.high == opposed.value
+  expect is_near(opposed.value - opposed.low, (3841.6 * 5.0 + 7.0) / 12.0)
+}
+
+test "a difference allows in full for each side's lean" {
+  // Ceding 60 photos takes 18 hits off the count.
+  plain = Stratum {
+    size: 6000,
+    pilot_covers: 100,
+    pilot: tally(10, 10),
+    follow_up: tally(100, 400),
+  }
+
+  leaning = [Stratum { ..plain, ceded: 60 }]
+  (without, with_lean) =
+    (difference_of([plain], 2, [plain], 3), difference_of(leaning, 2, leaning, 3))
+
+  expect is_near(with_lean.high - without.high, 9.0) and is_near(without.low - with_lean.low, 6.0)
+}
+
+test "a difference from an exact count has the other's own interval" {
+  exact = [evenly(tally(2, 1), tally(4, 1), weight: 1)]
+  strata = [evenly(tally(each(0, 3), 7), tally(each(0, 20), 20))]
+  (count, difference) = (estimate_count(strata), difference_of(strata, 1000, exact, 2))
+
+  expect is_near(difference.low, count.low / 1000.0 - 3.0)
+  expect is_near(difference.high, count.high / 1000.0 - 3.0)
+  expect is_near(difference.standard_error, count.standard_error / 1000.0)
+}
+
+test "rounding doesn't make a difference look certain, however far apart the efforts are" {
+  exact = [evenly(tally(2, 1), tally(4, 1), weight: 1)]
+  difference =
+    difference_of(exact, 1, [evenly(tally(0, 1), tally(0, 1), weight: 2)], u64.max_value())
+
+  expect difference.value == 6.0 and difference.low < 6.0 < difference.high
+  expect difference.high - difference.low < 1e-14
+}
+
+// Every sample that one group could give, with its chance.
+fn possible_samples(
+  size: Size,
+  hits: Size,
+  checks: Size,
+  later_checks: Size,
+) -> List<(F64, Stratum)> {
+  (rest, pilot_covers) = (size - checks, size * checks / (checks + later_checks))
+  var samples = List<(F64, Stratum)>()
+  for in_pilot in max(hits - rest, 0)..=min(hits, checks) {
+    left = hits - in_pilot
+    for later in max(later_checks - (rest - left), 0)..=min(left, later_checks) {
+      chance = chance_of(in_pilot, checks, hits, size) * chance_of(later, later_checks, left, rest)
+      (pilot, follow_up) = (tally(in_pilot, checks - in_pilot), tally(later, later_checks - later))
+      samples.push((chance, Stratum { size, pilot_covers, pilot, follow_up }))
+    }
+  }
+
+  samples
+}
+
+type Percent = Int where 0 <= it <= 100
+type Effort = Int where 1 <= it <= 10
+
+data Side {
+  size: GroupSize,
+  percent: Percent,
+  pilot: Few,
+  few: Small,
+  is_nearly_full: Bool,
+  effort: Effort,
+}
+
+// Returns the true rate, and each rate that could be estimated with its chance.
+fn Side.rates(self) -> (F64, List<(F64, Rate)>) {
+  (hits, rest) = (@size * @percent / 100, @size - @pilot - 1)
+  later_checks = if @is_nearly_full { max(rest - @few, 1) } else { min(@few, rest) }
+  rates = possible_samples(@size, hits, @pilot + 1, later_checks)
+    .map(((chance, stratum)) => { (chance, estimate_rate([stratum], u64(@effort))) })
+
+  (F64(hits) / F64(@effort), rates)
+}
+
+fn chance_of_holding(first: Side, second: Side) -> F64 {
+  ((first_truth, first_rates), (second_truth, second_rates)) = (first.rates(), second.rates())
+  var holding = 0.0
+  for (first_chance, first_rate) in first_rates {
+    for (second_chance, second_rate) in second_rates {
+      difference = estimate_difference(first_rate, second_rate)
+      if difference.low <= first_truth - second_truth <= difference.high {
+        holding += first_chance * second_chance
+      }
+    }
+  }
+
+  holding
+}
+
+test "over all possible samples of two groups, at least 95% of differences hold the truth" (
+  first: Side,
+  second: Side,
+) {
+  expect chance_of_holding(first, second) >= 0.95
+}
+
+test "a difference holds the truth when each side has only a photo or two unchecked" {
+  side = Side { size: 40, percent: 50, pilot: 4, few: each(1..=4), is_nearly_full: true, effort: 1 }
+  expect chance_of_holding(side, side) >= 0.95
+}
+
+test "a difference holds the truth when each side's own interval only just does" {
+  // Each has two misses, and one time in 25 its checks find neither.
+  first = Side { size: 123, percent: 99, pilot: 0, few: 25, is_nearly_full: true, effort: 1 }
+  expect chance_of_holding(first, Side { ..first, size: 156, few: 32 }) >= 0.95
+}
+
+test "a difference holds the truth when each side has only a handful of checks" {
+  first = Side { size: 62, percent: 92, pilot: 2, few: 2, is_nearly_full: false, effort: 2 }
+  second = Side { size: 250, percent: 2, pilot: 0, few: 7, is_nearly_full: false, effort: 3 }
+  expect chance_of_holding(first, second) >= 0.95
+}
