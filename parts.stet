@@ -1,7 +1,9 @@
-// Reports on parts of the network. A part is made of whole groups, each with a sample of its own.
+// Reports on parts of the network, and compares them. A part is made of whole groups, each with a
+// sample of its own.
 
-import ./catalog { GroupKey, Label }
-import ./report { PartReport, Sample, species_in, summarize_part }
+import ./catalog { GroupKey, Label, Species }
+import ./estimate { Estimate, estimate_difference, estimate_rate }
+import ./report { PartReport, Sample, species_in, strata_of, summarize_part }
 
 // The photos that match all three lists. A list that's none matches every photo, and a name that's
 // listed twice counts once. Names are compared exactly.
@@ -48,6 +50,24 @@ BadPart is Shown {
   }
 }
 
+// Why two good parts weren't compared.
+pub type BadComparison =
+  // This many photos are in both parts.
+  | shared_photos(Size)
+  | zero_effort
+  // This species has no row in the whole report.
+  | unknown_species(Species)
+
+BadComparison is Shown {
+  fn text(self) -> Text {
+    match self {
+      :shared_photos(photos) => "the parts share {photos.with_noun("photo", "photos")}"
+      :zero_effort => "an effort can't be 0"
+      :unknown_species(species) => "the species \"{species}\" was neither predicted nor seen"
+    }
+  }
+}
+
 // Reports on a part of the network whose groups have these `samples`.
 pub fn report_on(part: Part, samples: [Sample]) -> PartReport fails BadPart {
   part.check(samples)
@@ -71,6 +91,32 @@ fn Name.order(self) -> Str {
     :site(text) | :lighting(text) => text
     :predicted(label) => label.order()
   }
+}
+
+// Estimates the first part's photos of `label` per unit of its effort, minus the second's.
+pub fn compare(
+  first: Part,
+  first_effort: u64,
+  second: Part,
+  second_effort: u64,
+  label: Label,
+  samples: [Sample],
+) -> Estimate fails BadPart | BadComparison {
+  first.check(samples)
+  second.check(samples)
+  (in_first, in_second) = (first.select(samples), second.select(samples))
+
+  in_both = second.select(in_first).sum(sample => sample.group.photos)
+  if in_both > 0 { fail BadComparison.shared_photos(in_both) }
+  if first_effort == 0 or second_effort == 0 { fail BadComparison.zero_effort }
+  if label is :animal(name) and not species_in(samples).has(name) {
+    fail BadComparison.unknown_species(name)
+  }
+
+  estimate_difference(
+    estimate_rate(strata_of(:shows(label), in_first), first_effort),
+    estimate_rate(strata_of(:shows(label), in_second), second_effort),
+  )
 }
 
 // Refuses what's probably a slip, and would otherwise pass for a part with no animals in it.

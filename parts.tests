@@ -1,4 +1,3 @@
-import ./estimate { Estimate }
 import ./model { exactly, expect_ratio, photos_behind }
 import ./network { Network, deer, empty, fox, lynx, plan_of, unreadable }
 import ./photocheck { Survey, Unfinished }
@@ -146,12 +145,57 @@ test "a survey that was saved and resumed gives the same parts" (seed: u64) {
   }
 }
 
+test "a comparison is of counts per unit of effort, and swapping the parts mirrors it" (seed: u64) {
+  survey = finished(seed)
+  foxes = survey.compare(ridge, 30, pond, 2, :animal("fox"))
+
+  expect foxes.value == 1.5 and foxes.low < 1.5 < foxes.high
+  expect survey.compare(pond, 2, ridge, 30, :animal("fox")) == mirrored(foxes)
+}
+
+fn mirrored(difference: Estimate) -> Estimate {
+  Estimate { ..difference, value: -difference.value, low: -difference.high, high: -difference.low }
+}
+
+test "a species that neither part saw may still be commoner in either" (seed: u64) {
+  lynxes = finished(seed).compare(ridge, 1, marsh, 1, :animal("lynx"))
+  expect lynxes.value == 0.0 and lynxes.low <= -1.0 and lynxes.high >= 1.0
+}
+
+test "a comparison of parts that were checked in full is exact" (seed: u64) {
+  survey = finished(seed, budget: 403)
+  expect survey.compare(ridge, 30, pond, 2, :animal("fox")) == exactly(1.5)
+  expect survey.compare(ridge, 1, marsh, 1, :animal("lynx")) == exactly(0.0)
+}
+
+test "unreadable photos don't count as no animal in a comparison" (seed: u64) {
+  expect finished(seed).compare(marsh, 1, ridge, 1, :no_animal).value == 200.0
+}
+
+test "parts whose lists overlap can be compared if no photo is in both" (seed: u64) {
+  survey = finished(seed)
+  nothing = Part { ..night, sites: ["pond"] }
+  expect survey.compare(pond, 1, night, 1, :animal("fox")).value == -59.0
+  expect survey.compare(nothing, 1, nothing, 1, :animal("fox")) == exactly(0.0)
+}
+
+test "shared photos, no effort and an unknown species are each refused" {
+  survey = finished()
+  expect survey.compare(ridge, 1, night, 1, :animal("fox")) fails :shared_photos(60)
+  expect survey.compare(Part {}, 1, pond, 1, :no_animal) fails :shared_photos(3)
+  expect survey.compare(ridge, 0, pond, 1, :animal("fox")) fails :zero_effort
+  expect survey.compare(ridge, 1, pond, 0, :animal("fox")) fails :zero_effort
+  expect survey.compare(ridge, 1, pond, 1, :animal("wolf")) fails :unknown_species("wolf")
+}
+
 test "an empty list is refused" {
   survey = finished()
   expect survey.report_on(Part { sites: [] }) fails :empty_list(:site)
   expect survey.report_on(Part { ..ridge, lightings: [] }) fails :empty_list(:lighting)
   expect survey.report_on(Part { ..ridge, predicted: [] }) fails :empty_list(:predicted)
   expect survey.split(Part { sites: [] }, :lighting) fails :empty_list(:site)
+  expect survey.compare(Part { sites: [] }, 1, pond, 1, :no_animal) fails :empty_list(:site)
+  expect survey.compare(pond, 1, Part { sites: [] }, 1, :no_animal) fails :empty_list(:site)
 }
 
 test "a name that no photo has is refused, and given back" {
@@ -164,6 +208,8 @@ test "a name that no photo has is refused, and given back" {
 
   expect finished().report_on(part) fails :unknown_name(name)
   expect finished().split(part, :site) fails :unknown_name(name)
+  expect finished().compare(part, 1, pond, 1, :no_animal) fails :unknown_name(name)
+  expect finished().compare(pond, 1, part, 1, :no_animal) fails :unknown_name(name)
 }
 
 test "no animal is refused as a predicted label if it was only seen" {
@@ -177,6 +223,8 @@ test "an unfinished survey is refused before any other reason" {
   part = each(pond, Part { sites: [] }, Part { sites: ["Ridge"] })
   expect piloted().report_on(part) fails Unfinished { checks_left: 45 }
   expect piloted().split(part, :site) fails Unfinished { checks_left: 45 }
+  expect piloted().compare(part, 1, ridge, 1, :animal("fox")) fails Unfinished { checks_left: 45 }
+  expect piloted().compare(part, 0, pond, 1, :animal("wolf")) fails Unfinished { checks_left: 45 }
 }
 
 const labels: List<Label> = [:no_animal, :animal("deer"), :animal("lynx")]
@@ -383,4 +431,45 @@ test "parts add up to the whole, even if each site is divided in its own way" (
   }
 
   expect_adds_up(pieces, survey.report_on(Part {}))
+}
+
+type Effort = u64 where it > 0
+
+test "a comparison agrees with its parts' reports, for any efforts" (
+  batches: Batches,
+  quarters: Quarters,
+  seed: u64,
+  attribute: Attribute,
+  efforts: (Effort, Effort),
+) {
+  survey = survey_of(batches, quarters, seed)
+  pieces = survey.split(Part {}, attribute)
+  (first_effort, second_effort) = (F64(efforts.0), F64(efforts.1))
+  for at in 1..pieces.size {
+    (one, other) = (pieces[at - 1], pieces[at])
+    (first, second) = (narrowed(Part {}, one.name), narrowed(Part {}, other.name))
+    unchecked = [one.report, other.report].map(report => report.photos - report.checks)
+    for row, (label, first_row) in rows_of(one.report) {
+      second_row = rows_of(other.report)[row].1
+      (plus, minus) = (first_row.corrected, second_row.corrected)
+      difference = survey.compare(first, efforts.0, second, efforts.1, label)
+
+      expect difference.value == plus.value / first_effort - minus.value / second_effort
+      expect difference.standard_error
+        == (plus.standard_error / first_effort).hypot(minus.standard_error / second_effort)
+      expect difference.low <= difference.value <= difference.high
+      expect (difference.low == difference.high) == (unchecked.sum() == 0)
+      expect survey.compare(second, efforts.1, first, efforts.0, label) == mirrored(difference)
+
+      least = F64(first_row.confirmed) / first_effort
+        - F64(second_row.confirmed + unchecked[1]) / second_effort
+      most = F64(first_row.confirmed + unchecked[0]) / first_effort
+        - F64(second_row.confirmed) / second_effort
+
+      // An interval passes its limits only where rounding would have closed it.
+      is_pried_open = difference.low.nextafter(F64.infinity()) == difference.value
+        and difference.high.nextafter(-F64.infinity()) == difference.value
+      expect is_pried_open or (least <= difference.low and difference.high <= most)
+    }
+  }
 }

@@ -2,10 +2,11 @@
 //
 // Add the photos to a `Catalog`, and make a `Survey` of it. Then call `next_round` for the photos
 // to check, and `record` with each verdict, until there's no round left. `report` has the results,
-// and `report_on` and `split` have those of parts of the network.
+// and `report_on`, `split` and `compare` have those of parts of the network.
 
-import ./catalog { Catalog, PhotoId }
-import ./parts { Attribute, BadPart, NamedPart, Part }
+import ./catalog { Catalog, Label, PhotoId }
+import ./estimate { Estimate }
+import ./parts { Attribute, BadComparison, BadPart, NamedPart, Part }
 import ./plan { Plan, Refusal, pilot_leaves_enough, variability }
 import ./report { PartReport, Report, samples_of, summarize }
 import ./sampler {
@@ -290,4 +291,19 @@ export fn Survey.split(self, part: Part, attribute: Attribute) -> List<NamedPart
     fails Unfinished | BadPart {
   @check_finished()
   parts.split(part, attribute, samples_of(@plan, @sampler))
+}
+
+// Returns the first part's corrected count of `label` per unit of its effort, such as a camera day,
+// minus the second's. The parts can't share a photo. The interval covers labeling mistakes only,
+// and not the luck of which animals passed the cameras.
+export fn Survey.compare(
+  self,
+  first: Part,
+  first_effort: u64,
+  second: Part,
+  second_effort: u64,
+  label: Label,
+) -> Estimate fails Unfinished | BadPart | BadComparison {
+  @check_finished()
+  parts.compare(first, first_effort, second, second_effort, label, samples_of(@plan, @sampler))
 }

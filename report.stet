@@ -239,7 +239,12 @@ fn count_confirmed(wanted: Verdict, samples: [Sample]) -> Size {
 
 // Estimates how many photos would get this verdict.
 fn estimate_verdict(wanted: Verdict, samples: [Sample]) -> Estimate {
-  estimate_count(samples.map(sample => sample.stratum(verdicts => tally_verdict(wanted, verdicts))))
+  estimate_count(strata_of(wanted, samples))
+}
+
+// Returns the samples as strata whose hits are the checks that got this verdict.
+pub fn strata_of(wanted: Verdict, samples: [Sample]) -> List<Stratum> {
+  samples.map(sample => sample.stratum(verdicts => tally_verdict(wanted, verdicts)))
 }
 
 fn accuracy_in(samples: [Sample]) -> Estimate? {
