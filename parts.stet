@@ -22,10 +22,9 @@ pub type Name = site(Text) | lighting(Text) | predicted(Label)
 Name is Shown {
   fn text(self) -> Text {
     match self {
-      :site(site) => "the site \"{site}\""
-      :lighting(lighting) => "the lighting \"{lighting}\""
-      :predicted(:animal(species)) => "the predicted label \"{species}\""
-      :predicted(:no_animal) => "a prediction of no animal"
+      :site(text) | :lighting(text) => text
+      :predicted(:animal(species)) => species
+      :predicted(:no_animal) => "no animal"
     }
   }
 }
@@ -45,7 +44,9 @@ BadPart is Shown {
       :empty_list(:site) => "the list of sites is empty"
       :empty_list(:lighting) => "the list of lightings is empty"
       :empty_list(:predicted) => "the list of predicted labels is empty"
-      :unknown_name(name) => "no photo of the survey has {name.text()}"
+      :unknown_name(:site(site)) => "no photo has the site \"{site}\""
+      :unknown_name(:lighting(lighting)) => "no photo has the lighting \"{lighting}\""
+      :unknown_name(name) => "no photo has the predicted label \"{name.text()}\""
     }
   }
 }

@@ -5,12 +5,21 @@ pub mod network;
 use std::error::Error;
 use stet_photocheck::{Catalog, Photo, Plan, Report, Survey, Verdict};
 
-/// Runs a whole survey, and calls `ask_volunteer` for each photo that the library requests.
+/// Runs a whole survey, and returns its report.
 pub fn run_survey(
     photos: impl IntoIterator<Item = Photo>,
     plan: &Plan,
-    mut ask_volunteer: impl FnMut(u64) -> Verdict,
+    ask_volunteer: impl FnMut(u64) -> Verdict,
 ) -> Result<Report, Box<dyn Error>> {
+    Ok(finish_survey(photos, plan, ask_volunteer)?.report()?)
+}
+
+/// Runs a whole survey, and calls `ask_volunteer` for each photo that the library requests.
+pub fn finish_survey(
+    photos: impl IntoIterator<Item = Photo>,
+    plan: &Plan,
+    mut ask_volunteer: impl FnMut(u64) -> Verdict,
+) -> Result<Survey, Box<dyn Error>> {
     let mut catalog = Catalog::new()?;
     for photo in photos {
         catalog.add(&photo)?;
@@ -23,5 +32,5 @@ pub fn run_survey(
         }
     }
 
-    Ok(survey.report()?)
+    Ok(survey)
 }

@@ -1,8 +1,9 @@
-//! Surveys the made-up network, and prints the corrected counts beside the true ones.
+//! Surveys the made-up network, and prints the corrected counts beside the true ones: for the
+//! whole network, and then by day and by night.
 
-use camera_traps::{network, run_survey};
+use camera_traps::{finish_survey, network};
 use std::{collections::HashMap, env, error::Error, process::ExitCode};
-use stet_photocheck::{Estimate, Label, LabelCount, Plan, Report, Verdict};
+use stet_photocheck::{Attribute, Estimate, Label, LabelCount, Part, PartReport, Plan, Verdict};
 
 fn main() -> ExitCode {
     let arguments: Vec<String> = env::args().skip(1).collect();
@@ -27,24 +28,46 @@ fn run(arguments: &[String]) -> Result<(), Box<dyn Error>> {
         seed: 1,
     };
 
-    let report = run_survey((0..photos).map(network::photo), &plan, network::verdict)?;
+    let survey = finish_survey((0..photos).map(network::photo), &plan, network::verdict)?;
 
     // A real network wouldn't know these.
-    let mut truth = HashMap::new();
+    let mut truth: HashMap<&str, HashMap<Verdict, usize>> = HashMap::new();
     for id in 0..photos {
-        *truth.entry(network::verdict(id)).or_insert(0) += 1;
+        let counts = truth.entry(network::lighting(id)).or_default();
+        *counts.entry(network::verdict(id)).or_default() += 1;
     }
 
-    print_report(&report, |verdict| *truth.get(&verdict).unwrap_or(&0));
+    let everything = Part::default();
+    let (whole, groups) = (
+        survey.report_on(&everything)?,
+        survey.report()?.groups.len(),
+    );
+    println!(
+        "{} checks of {} photos in {groups} groups",
+        whole.checks, whole.photos
+    );
+    print_report(&whole, |verdict| {
+        truth
+            .values()
+            .filter_map(|counts| counts.get(&verdict))
+            .sum()
+    });
+
+    for part in survey.split(&everything, Attribute::Lighting)? {
+        let (lighting, report) = (part.name.to_string(), part.report);
+        println!(
+            "\n{lighting}: {} checks of {} photos",
+            report.checks, report.photos
+        );
+        print_report(&report, |verdict| {
+            *truth[lighting.as_str()].get(&verdict).unwrap_or(&0)
+        });
+    }
+
     Ok(())
 }
 
-fn print_report(report: &Report, true_count: impl Fn(Verdict) -> usize) {
-    let (groups, checks) = (report.groups.len(), report.draws.len());
-    println!(
-        "{checks} checks of {} photos in {groups} groups",
-        report.photos
-    );
+fn print_report(report: &PartReport, true_count: impl Fn(Verdict) -> usize) {
     println!("labels that are right: {}\n", percent(report.accuracy));
     println!("            predicted  corrected        95% interval     truth  label is right");
 

@@ -18,7 +18,7 @@ pub fn photo(id: u64) -> Photo {
     Photo {
         id,
         site: format!("site {:02}", roll(id, Roll::Site, SITES)),
-        lighting: if is_night(id) { "night" } else { "day" }.into(),
+        lighting: lighting(id).into(),
         predicted,
     }
 }
@@ -30,6 +30,14 @@ pub fn verdict(id: u64) -> Verdict {
         Verdict::Unreadable
     } else {
         Verdict::Shows(subject(id))
+    }
+}
+
+pub fn lighting(id: u64) -> &'static str {
+    if is_night(id) {
+        "night"
+    } else {
+        "day"
     }
 }
 
