@@ -2,6 +2,7 @@
 
 import ./estimate { Estimate }
 import ./network { Network, deer, empty, lynx, plan_of, unreadable }
+import ./parts { Part }
 
 // Many groups with a few mistakes in each, where pooling the rounds would overrate the labels. Two
 // thirds of the lynx are among the photos that were labeled empty, where most surveys miss them.
@@ -92,4 +93,54 @@ test "intervals hold the truth when four photos of an evenly mixed group are lef
 
   expect_covered(reports.map(report => report.species["lynx"].corrected), 100.0)
   expect_covered(reports.map(report => known(report.accuracy)), 0.5)
+}
+
+fn mean_of(estimates: [Estimate], figure: fn(Estimate) -> F64) -> F64 {
+  var total = 0.0
+  for estimate in estimates { total += figure(estimate) }
+  total / F64(estimates.size)
+}
+
+test "two sites' counts and their difference are unbiased, and their intervals hold the truth" {
+  var network = Network {}
+  network.add("east", :animal("deer"), [(9000, deer), (1000, empty)])
+  network.add("west", :animal("deer"), [(4000, deer), (6000, empty)])
+  (east, west) = (Part { sites: ["east"] }, Part { sites: ["west"] })
+
+  var at_east = List<Estimate>(), at_west = List<Estimate>(), differences = List<Estimate>()
+  for seed in 0..2000 {
+    survey = network.finish(plan_of(400, 10, 20, u64(seed)))
+    at_east.push(survey.report_on(east).species["deer"].corrected)
+    at_west.push(survey.report_on(west).species["deer"].corrected)
+    differences.push(survey.compare(east, 100, west, 100, :animal("deer")))
+  }
+
+  for (estimates, truth) in [(at_east, 9000.0), (at_west, 4000.0), (differences, 50.0)] {
+    expect (mean_of(estimates, estimate => estimate.value) / truth - 1.0).abs() < 0.01
+    expect_calibrated(estimates, truth)
+  }
+
+  expect mean_of(differences, difference => difference.high - difference.low) < 22.0
+}
+
+test "small parts and their differences hold the truth, whether few photos are checked or most" {
+  // One camera takes grass for deer, and the other misses some. Lynx are rare at both.
+  var network = Network {}
+  network.add("meadow", :animal("deer"), [(60, deer), (86, empty), (4, unreadable)])
+  network.add("meadow", :no_animal, [(145, empty), (4, deer), (1, lynx)])
+  network.add("wood", :animal("deer"), [(96, deer), (2, empty), (2, lynx)])
+  network.add("wood", :no_animal, [(170, empty), (24, deer), (1, lynx), (5, unreadable)])
+  network.add("den", :animal("lynx"), [(3, lynx)])
+  (meadow, wood) = (Part { sites: ["meadow"] }, Part { sites: ["wood"] })
+
+  budget = each(19, 100, 500, 590)
+  surveys = List.filled_by(500, seed => network.finish(plan_of(budget, 3, 4, u64(seed))))
+  reports = surveys.map(survey => survey.report_on(meadow))
+  expect_covered(reports.map(report => known(report.accuracy)), 205.0 / 296.0)
+
+  for (name, at_meadow, at_wood) in [("deer", 64.0, 120.0), ("lynx", 1.0, 3.0)] {
+    expect_covered(reports.map(report => report.species[name].corrected), at_meadow)
+    differences = surveys.map(survey => survey.compare(meadow, 2, wood, 5, :animal(name)))
+    expect_covered(differences, at_meadow / 2.0 - at_wood / 5.0)
+  }
 }
