@@ -67,6 +67,76 @@ pub data GroupReport {
 // A group, its verdicts, and the photos that its pilot ceded to its follow-up.
 pub data Sample { group: GroupReport, pilot: List<Verdict>, follow_up: List<Verdict>, ceded: Size }
 
+pub spec fn Sample.checks(self) -> Int { @pilot.size + @follow_up.size }
+
+pub spec fn Sample.confirms(self, verdict: Verdict) -> Int {
+  @pilot.count_of(verdict) + @follow_up.count_of(verdict)
+}
+
+pub spec fn predicted_in(samples: [Sample], label: Label) -> Int {
+  samples.sum(sample => if sample.group.key.predicted == label { sample.group.photos } else { 0 })
+}
+
+pub spec fn confirmed_in(samples: [Sample], verdict: Verdict) -> Int {
+  samples.sum(sample => sample.confirms(verdict))
+}
+
+// True if each sample has the verdicts of the draws from the group at its position.
+pub spec fn have_verdicts_of(samples: [Sample], draws: [Draw]) -> Bool {
+  (every draw in draws { draw.group < samples.size }) and every at, sample in samples {
+    are_verdicts_in(draws, at, :pilot, sample.pilot)
+      and are_verdicts_in(draws, at, :follow_up, sample.follow_up)
+  }
+}
+
+// True if the exact numbers are the totals of these samples.
+pub spec fn PartReport.is_total_of(self, samples: [Sample]) -> Bool {
+  @photos == samples.sum(sample => sample.group.photos)
+    and @checks == samples.sum(sample => sample.checks())
+    and @unreadable.confirmed == confirmed_in(samples, :unreadable)
+    and @no_animal.is_total_of(:no_animal, samples)
+    and every name, count in @species { count.is_total_of(:animal(name), samples) }
+}
+
+pub spec fn LabelCount.is_total_of(self, label: Label, samples: [Sample]) -> Bool {
+  @predicted == predicted_in(samples, label) and @confirmed == confirmed_in(samples, :shows(label))
+}
+
+// Counting some of the draws group by group is the same as counting them in the whole record.
+pub proof fn count_by_group(
+  samples: [Sample],
+  count: fn(Sample) -> Int,
+  draws: [Draw],
+  is_counted: fn(Draw) -> Bool,
+) {
+  require every draw in draws { draw.group < samples.size }
+  require every at, sample in samples {
+    count(sample) == draws.count(draw => draw.group == at and is_counted(draw))
+  }
+
+  claim samples.sum(count) == draws.count(is_counted)
+
+  prove every done in 0..=samples.size {
+    samples[..done].sum(count) == draws.count(draw => draw.group < done and is_counted(draw))
+  }
+}
+
+proof fn confirmed_in_record(samples: [Sample], draws: [Draw], verdict: Verdict) {
+  require have_verdicts_of(samples, draws)
+  claim confirmed_in(samples, verdict) == draws.count(draw => draw.verdict == verdict)
+
+  prove every at, sample in samples {
+    sample.confirms(verdict) == draws.count(draw => draw.group == at and draw.verdict == verdict)
+  }
+
+  count_by_group(
+    samples,
+    sample => sample.confirms(verdict),
+    draws,
+    draw => draw.verdict == verdict,
+  )
+}
+
 // True if the pilot's due comes from the `planned` follow-up, and it ceded only what the real one
 // needed.
 spec fn Sample.cedes_only_for_room(self, planned: Int) -> Bool {
@@ -100,6 +170,12 @@ pub fn summarize(plan: Plan, sampler: Sampler) -> Report {
 
   samples = samples_of(plan, sampler)
   whole = summarize_part(samples, species_in(samples))
+  prove every verdict: Verdict {
+    confirmed_in(samples, verdict) == sampler.draws.values().count(draw => draw.verdict == verdict)
+  } by {
+    confirmed_in_record(samples, sampler.draws.values(), verdict)
+  }
+
   Report {
     photos: whole.photos,
     accuracy: whole.accuracy,
@@ -113,6 +189,9 @@ pub fn summarize(plan: Plan, sampler: Sampler) -> Report {
 
 // Reports on the groups that `samples` are of, with a row for each of `names`.
 pub fn summarize_part(samples: [Sample], names: [Species]) -> PartReport {
+  claim result.is_total_of(samples)
+  claim every name: Species { result.species.has(name) == names.has(name) }
+
   var species = Map<Species, LabelCount>()
   for name in names { species[name] = count_label(:animal(name), samples) }
 
@@ -138,10 +217,9 @@ pub fn samples_of(plan: Plan, sampler: Sampler) -> List<Sample> {
     sample.group.key == sampler.pools[at].key and sample.group.photos == sampler.pools[at].size
   }
 
-  claim every at, sample in result {
-    are_verdicts_in(sampler.draws.values(), at, :pilot, sample.pilot)
-      and are_verdicts_in(sampler.draws.values(), at, :follow_up, sample.follow_up)
-      and sample.group.pilot_checks == sample.pilot.size
+  claim have_verdicts_of(result, sampler.draws.values())
+  claim every sample in result {
+    sample.group.pilot_checks == sample.pilot.size
       and sample.group.follow_up_checks == sample.follow_up.size
   }
 
@@ -213,13 +291,7 @@ pub fn species_in(samples: [Sample]) -> List<Species> {
 }
 
 fn count_label(label: Label, samples: [Sample]) -> LabelCount {
-  claim result.predicted == samples.sum(sample => if sample.group.key.predicted == label {
-    sample.group.photos
-  } else {
-    0
-  })
-
-  claim result.confirmed == count_confirmed(:shows(label), samples)
+  claim result.is_total_of(label, samples)
 
   labeled = samples.filter(sample => sample.group.key.predicted == label)
   LabelCount {
@@ -232,6 +304,8 @@ fn count_label(label: Label, samples: [Sample]) -> LabelCount {
 
 // Counts the checks that got this verdict.
 fn count_confirmed(wanted: Verdict, samples: [Sample]) -> Size {
+  claim result == confirmed_in(samples, wanted)
+
   samples.sum(sample => {
     tally_verdict(wanted, sample.pilot).hits + tally_verdict(wanted, sample.follow_up).hits
   })
