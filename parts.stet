@@ -3,7 +3,7 @@
 
 import ./catalog { GroupKey, Label, Species }
 import ./estimate { Estimate, estimate_difference, estimate_rate }
-import ./report { PartReport, Sample, species_in, strata_of, summarize_part }
+import ./report { PartReport, Sample, has_species, keys_of, species_in, strata_of, summarize_part }
 
 // The photos that match all three lists. A list that's none matches every photo, and a name that's
 // listed twice counts once. Names are compared exactly.
@@ -11,6 +11,30 @@ pub data Part {
   sites: List<Text>? = none,
   lightings: List<Text>? = none,
   predicted: List<Label>? = none,
+}
+
+// True if the photos of the group with this key are in the part.
+pub spec fn Part.has(self, key: GroupKey) -> Bool {
+  (if @sites is some(sites) { sites.has(key.site) })
+    and (if @lightings is some(lightings) { lightings.has(key.lighting) })
+    and (if @predicted is some(labels) { labels.has(key.predicted) })
+}
+
+pub spec fn Part.own(self, samples: [Sample]) -> [Sample] {
+  samples.filter(sample => @has(sample.group.key))
+}
+
+// True if each list has a name, and only names that are in some group's key.
+pub spec fn Part.is_known(self, keys: [GroupKey]) -> Bool {
+  are_known(@sites, keys.map(key => key.site))
+    and are_known(@lightings, keys.map(key => key.lighting))
+    and are_known(@predicted, keys.map(key => key.predicted))
+}
+
+spec fn are_known<T: Exact + Equal>(listed: List<T>?, known: [T]) -> Bool {
+  if listed is some(names) {
+    names.size > 0 and every name in names { known.has(name) }
+  }
 }
 
 // What photos are grouped by.
@@ -71,6 +95,12 @@ BadComparison is Shown {
 
 // Reports on a part of the network whose groups have these `samples`.
 pub fn report_on(part: Part, samples: [Sample]) -> PartReport fails BadPart {
+  claim succeeds == part.is_known(keys_of(samples))
+  claim if succeeds { result.is_total_of(part.own(samples)) }
+  claim if succeeds {
+    every name: Species { result.species.has(name) == has_species(samples, name) }
+  }
+
   part.check(samples)
   summarize_part(part.select(samples), species_in(samples))
 }
@@ -122,6 +152,8 @@ pub fn compare(
 
 // Refuses what's probably a slip, and would otherwise pass for a part with no animals in it.
 fn Part.check(self, samples: [Sample]) fails BadPart {
+  claim succeeds == @is_known(keys_of(samples))
+
   for attribute in Attribute.all {
     names = @listed(attribute) else continue
     if names.is_empty() { fail :empty_list(attribute) }
@@ -149,6 +181,8 @@ fn name_of(key: GroupKey, attribute: Attribute) -> Name {
 
 // Returns the samples of the groups that are in the part.
 fn Part.select(self, samples: [Sample]) -> List<Sample> {
+  claim result == @own(samples)
+
   // A list may have thousands of names, so it isn't searched for each group.
   sites = @sites.map(names => Set.of(names))
   lightings = @lightings.map(names => Set.of(names))

@@ -4,14 +4,17 @@
 // to check, and `record` with each verdict, until there's no round left. `report` has the results,
 // and `report_on`, `split` and `compare` have those of parts of the network.
 
-import ./catalog { Catalog, Label, PhotoId }
+import ./catalog { Catalog, Label, PhotoId, Species }
 import ./estimate { Estimate }
 import ./parts { Attribute, BadComparison, BadPart, NamedPart, Part }
 import ./plan { Plan, Refusal, pilot_leaves_enough, variability }
-import ./report { PartReport, Report, samples_of, summarize }
+import ./report {
+  PartReport, Report, keys_of, samples_of, species_match_record, summarize, was_predicted_or_seen,
+}
 import ./sampler {
   BadVerdict, Draw, Round, Sampler, Verdict, adds_draws, answered_in, drawn_from, piloted,
 }
+import ./totals { has_totals_of, totals_match_record }
 
 // The last round that was requested.
 type Stage = not_started | pilot | follow_up
@@ -238,6 +241,12 @@ export fn Survey.report(self) -> Report fails Unfinished {
       }
   }
 
+  claim if succeeds {
+    every name: Species {
+      result.species.has(name) == was_predicted_or_seen(name, @sampler.pools, result.draws)
+    }
+  }
+
   // A group's checks are those in the record, and its pilot is the plan's.
   claim if succeeds {
     every at, group in result.groups {
@@ -272,6 +281,10 @@ export fn Survey.report(self) -> Report fails Unfinished {
   summarize(@plan, @sampler)
 }
 
+spec fn Survey.is_finished(self) -> Bool {
+  @sampler.draws.count((_, draw) => draw.verdict is not none) == @plan.budget
+}
+
 fn Survey.check_finished(self) fails Unfinished {
   checks_left = @plan.budget - @sampler.draws.count((_, draw) => draw.verdict is not none)
   if checks_left > 0 { fail Unfinished { checks_left } }
@@ -280,8 +293,22 @@ fn Survey.check_finished(self) fails Unfinished {
 // Returns the figures of one part of the network, from that part's own photos and checks. The whole
 // survey has to be finished. A small part has few checks, and so has wide intervals.
 export fn Survey.report_on(self, part: Part) -> PartReport fails Unfinished | BadPart {
+  claim (fails Unfinished) == not @is_finished()
+  claim succeeds == (@is_finished() and part.is_known(@sampler.pools.map(pool => pool.key)))
+  claim if succeeds { has_totals_of(result, part, @sampler.pools, @draws()) }
+  claim if succeeds {
+    every name: Species {
+      result.species.has(name) == was_predicted_or_seen(name, @sampler.pools, @draws())
+    }
+  }
+
   @check_finished()
-  parts.report_on(part, samples_of(@plan, @sampler))
+  samples = samples_of(@plan, @sampler)
+  prove keys_of(samples) == @sampler.pools.map(pool => pool.key)
+  proof species_match_record(samples, @sampler.pools, @sampler.draws.values())
+  found = parts.report_on(part, samples)
+  proof totals_match_record(found, part, samples, @sampler.pools, @sampler.draws.values())
+  found
 }
 
 // Splits a part by site, lighting or predicted label. Returns each name that has photos in the

@@ -3,7 +3,7 @@
 import ./catalog { GroupKey, Label, Species }
 import ./estimate { Estimate, Stratum, Tally, estimate_count, estimate_share }
 import ./plan { Plan }
-import ./sampler { Draw, Sampler, Verdict, answered_in, are_verdicts_in }
+import ./sampler { Draw, Pool, Sampler, Verdict, answered_in, are_verdicts_in }
 
 // What a survey found. The corrected counts of the species, of `no_animal` and of `unreadable` add
 // up to `photos`.
@@ -73,12 +73,21 @@ pub spec fn Sample.confirms(self, verdict: Verdict) -> Int {
   @pilot.count_of(verdict) + @follow_up.count_of(verdict)
 }
 
+pub spec fn keys_of(samples: [Sample]) -> [GroupKey] { samples.map(sample => sample.group.key) }
+
 pub spec fn predicted_in(samples: [Sample], label: Label) -> Int {
   samples.sum(sample => if sample.group.key.predicted == label { sample.group.photos } else { 0 })
 }
 
 pub spec fn confirmed_in(samples: [Sample], verdict: Verdict) -> Int {
   samples.sum(sample => sample.confirms(verdict))
+}
+
+// True if each sample has the key and size of the pool at its position.
+pub spec fn are_of_pools(samples: [Sample], pools: [Pool]) -> Bool {
+  samples.size == pools.size and every at, sample in samples {
+    sample.group.key == pools[at].key and sample.group.photos == pools[at].size
+  }
 }
 
 // True if each sample has the verdicts of the draws from the group at its position.
@@ -121,6 +130,21 @@ pub proof fn count_by_group(
   }
 }
 
+// True if a group was labeled as the species, or a volunteer saw it.
+pub spec fn was_predicted_or_seen(name: Species, pools: [Pool], draws: [Draw]) -> Bool {
+  pools.any(pool => pool.key.predicted == :animal(name))
+    or draws.any(draw => draw.verdict == :shows(:animal(name)))
+}
+
+pub proof fn species_match_record(samples: [Sample], pools: [Pool], draws: [Draw]) {
+  require are_of_pools(samples, pools), have_verdicts_of(samples, draws)
+  claim every name: Species {
+    has_species(samples, name) == was_predicted_or_seen(name, pools, draws)
+  } by {
+    confirmed_in_record(samples, draws, :shows(:animal(name)))
+  }
+}
+
 proof fn confirmed_in_record(samples: [Sample], draws: [Draw], verdict: Verdict) {
   require have_verdicts_of(samples, draws)
   claim confirmed_in(samples, verdict) == draws.count(draw => draw.verdict == verdict)
@@ -135,6 +159,13 @@ proof fn confirmed_in_record(samples: [Sample], draws: [Draw], verdict: Verdict)
     draws,
     draw => draw.verdict == verdict,
   )
+}
+
+proof fn count_is_of_record(count: LabelCount, label: Label, samples: [Sample], draws: [Draw]) {
+  require have_verdicts_of(samples, draws), count.is_total_of(label, samples)
+  claim count.is_of(label, samples.map(sample => sample.group), draws)
+
+  confirmed_in_record(samples, draws, :shows(label))
 }
 
 // True if the pilot's due comes from the `planned` follow-up, and it ceded only what the real one
@@ -167,13 +198,20 @@ pub fn summarize(plan: Plan, sampler: Sampler) -> Report {
   }
 
   claim result.photos == sampler.pools.sum(pool => pool.size)
+  claim every name: Species {
+    result.species.has(name) == was_predicted_or_seen(name, sampler.pools, result.draws)
+  }
 
   samples = samples_of(plan, sampler)
   whole = summarize_part(samples, species_in(samples))
-  prove every verdict: Verdict {
-    confirmed_in(samples, verdict) == sampler.draws.values().count(draw => draw.verdict == verdict)
-  } by {
-    confirmed_in_record(samples, sampler.draws.values(), verdict)
+  groups = samples.map(sample => sample.group)
+
+  spec draws = sampler.draws.values()
+  proof species_match_record(samples, sampler.pools, draws)
+  proof confirmed_in_record(samples, draws, :unreadable)
+  proof count_is_of_record(whole.no_animal, :no_animal, samples, draws)
+  prove every name, count in whole.species { count.is_of(:animal(name), groups, draws) } by {
+    count_is_of_record(count, :animal(name), samples, draws)
   }
 
   Report {
@@ -182,7 +220,7 @@ pub fn summarize(plan: Plan, sampler: Sampler) -> Report {
     species: whole.species,
     no_animal: whole.no_animal,
     unreadable: whole.unreadable,
-    groups: samples.map(sample => sample.group),
+    groups,
     draws: sampler.draws.values(),
   }
 }
@@ -212,12 +250,7 @@ pub fn summarize_part(samples: [Sample], names: [Species]) -> PartReport {
 // stands for depends on the whole network's plan.
 pub fn samples_of(plan: Plan, sampler: Sampler) -> List<Sample> {
   proved require plan.fits(sampler.sizes())
-  claim result.size == sampler.pools.size
-  claim every at, sample in result {
-    sample.group.key == sampler.pools[at].key and sample.group.photos == sampler.pools[at].size
-  }
-
-  claim have_verdicts_of(result, sampler.draws.values())
+  claim are_of_pools(result, sampler.pools) and have_verdicts_of(result, sampler.draws.values())
   claim every sample in result {
     sample.group.pilot_checks == sample.pilot.size
       and sample.group.follow_up_checks == sample.follow_up.size
@@ -277,12 +310,31 @@ fn pilot_share(size: Size, pilot: Size, by_size_alone: Size, follow_up: Size) ->
   (min(due, room), max(due - room, 0))
 }
 
+// True if the species was predicted or seen.
+pub spec fn has_species(samples: [Sample], name: Species) -> Bool {
+  samples.any(
+    sample => sample.group.key.predicted == :animal(name)
+      or sample.pilot.has(:shows(:animal(name)))
+      or sample.follow_up.has(:shows(:animal(name)))
+  )
+}
+
 // Returns each species that was predicted or seen, in order.
 pub fn species_in(samples: [Sample]) -> List<Species> {
+  claim every name: Species { result.has(name) == has_species(samples, name) }
+
   var names = Set<Species>()
-  for sample in samples {
+  for at, sample in samples {
+    invariant every name: Species { names.has(name) == has_species(samples[..at], name) }
+
     if sample.group.key.predicted is :animal(name) { names.add(name) }
-    for verdict in sample.pilot + sample.follow_up {
+    verdicts = sample.pilot + sample.follow_up
+    spec before = names
+    for done, verdict in verdicts {
+      invariant every name: Species {
+        names.has(name) == (before.has(name) or verdicts[..done].has(:shows(:animal(name))))
+      }
+
       if verdict is :shows(:animal(name)) { names.add(name) }
     }
   }

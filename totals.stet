@@ -1,0 +1,105 @@
+// Says what a part's exact numbers have to be, from the survey's groups and its record of draws.
+// All of this is for proofs, and none of it is built.
+
+import ./catalog { Label }
+import ./parts { Part }
+import ./report {
+  PartReport, Sample, are_of_pools, confirmed_in, count_by_group, have_verdicts_of, predicted_in,
+}
+import ./sampler { Draw, Pool, Verdict }
+
+// True if the exact numbers are those of the part's own groups, and of the draws from them.
+pub spec fn has_totals_of(found: PartReport, part: Part, pools: [Pool], draws: [Draw]) -> Bool {
+  found.photos == photos(part, pools)
+    and found.checks == checks(part, pools, draws)
+    and found.unreadable.confirmed == confirmed(part, :unreadable, pools, draws)
+    and found.no_animal.predicted == predicted(part, :no_animal, pools)
+    and found.no_animal.confirmed == confirmed(part, :shows(:no_animal), pools, draws)
+    and every name, count in found.species {
+      count.predicted == predicted(part, :animal(name), pools)
+        and count.confirmed == confirmed(part, :shows(:animal(name)), pools, draws)
+    }
+}
+
+spec fn photos(part: Part, pools: [Pool]) -> Int {
+  pools.sum(pool => if part.has(pool.key) { pool.size } else { 0 })
+}
+
+spec fn predicted(part: Part, label: Label, pools: [Pool]) -> Int {
+  pools.sum(pool => if part.has(pool.key) and pool.key.predicted == label { pool.size } else { 0 })
+}
+
+spec fn checks(part: Part, pools: [Pool], draws: [Draw]) -> Int {
+  draws.count(draw => is_from(draw, part, pools) and draw.verdict is not none)
+}
+
+spec fn confirmed(part: Part, verdict: Verdict, pools: [Pool], draws: [Draw]) -> Int {
+  draws.count(draw => is_from(draw, part, pools) and draw.verdict == verdict)
+}
+
+spec fn is_from(draw: Draw, part: Part, pools: [Pool]) -> Bool {
+  draw.group < pools.size and part.has(pools[draw.group].key)
+}
+
+// The totals of a part's samples are those of the record.
+pub proof fn totals_match_record(
+  found: PartReport,
+  part: Part,
+  samples: [Sample],
+  pools: [Pool],
+  draws: [Draw],
+) {
+  require are_of_pools(samples, pools), have_verdicts_of(samples, draws)
+  require found.is_total_of(part.own(samples))
+  claim has_totals_of(found, part, pools, draws)
+
+  checks_match(part, samples, pools, draws)
+  prove found.photos == photos(part, pools)
+  prove every label: Label {
+    predicted_in(part.own(samples), label) == predicted(part, label, pools)
+  }
+
+  prove every verdict: Verdict {
+    confirmed_in(part.own(samples), verdict) == confirmed(part, verdict, pools, draws)
+  } by {
+    confirmed_match(part, verdict, samples, pools, draws)
+  }
+}
+
+proof fn checks_match(part: Part, samples: [Sample], pools: [Pool], draws: [Draw]) {
+  require are_of_pools(samples, pools), have_verdicts_of(samples, draws)
+  claim part.own(samples).sum(sample => sample.checks()) == checks(part, pools, draws)
+
+  prove every at, sample in samples {
+    sample.checks() == draws.count(draw => draw.group == at and draw.verdict is not none)
+  }
+
+  count_by_group(
+    samples,
+    sample => if part.has(sample.group.key) { sample.checks() } else { 0 },
+    draws,
+    draw => is_from(draw, part, pools) and draw.verdict is not none,
+  )
+}
+
+proof fn confirmed_match(
+  part: Part,
+  verdict: Verdict,
+  samples: [Sample],
+  pools: [Pool],
+  draws: [Draw],
+) {
+  require are_of_pools(samples, pools), have_verdicts_of(samples, draws)
+  claim confirmed_in(part.own(samples), verdict) == confirmed(part, verdict, pools, draws)
+
+  prove every at, sample in samples {
+    sample.confirms(verdict) == draws.count(draw => draw.group == at and draw.verdict == verdict)
+  }
+
+  count_by_group(
+    samples,
+    sample => if part.has(sample.group.key) { sample.confirms(verdict) } else { 0 },
+    draws,
+    draw => is_from(draw, part, pools) and draw.verdict == verdict,
+  )
+}
