@@ -37,6 +37,28 @@ spec fn are_known<T: Exact + Equal>(listed: List<T>?, known: [T]) -> Bool {
   }
 }
 
+// The part with just this name in place of one of its lists.
+pub spec fn Part.only(self, name: Name) -> Part {
+  match name {
+    :site(site) => Part { ..self, sites: [site] }
+    :lighting(lighting) => Part { ..self, lightings: [lighting] }
+    :predicted(label) => Part { ..self, predicted: [label] }
+  }
+}
+
+// True if there's one piece for each name that the part's groups have, and no other.
+pub spec fn names_once(
+  pieces: [NamedPart],
+  part: Part,
+  attribute: Attribute,
+  keys: [GroupKey],
+) -> Bool {
+  pieces.all_distinct(piece => piece.name) and every name: Name {
+    pieces.any(piece => piece.name == name)
+      == keys.any(key => part.has(key) and name_of(key, attribute) == name)
+  }
+}
+
 // What photos are grouped by.
 pub type Attribute = site | lighting | predicted
 
@@ -107,13 +129,57 @@ pub fn report_on(part: Part, samples: [Sample]) -> PartReport fails BadPart {
 
 // Reports on each name that has photos in the part, in order.
 pub fn split(part: Part, attribute: Attribute, samples: [Sample]) -> List<NamedPart> fails BadPart {
+  claim succeeds == part.is_known(keys_of(samples))
+  claim if succeeds { names_once(result, part, attribute, keys_of(samples)) }
+  claim if succeeds {
+    every piece in result { piece.report.is_total_of(part.only(piece.name).own(samples)) }
+  }
+
+  claim if succeeds {
+    every piece in result {
+      every name: Species { piece.report.species.has(name) == has_species(samples, name) }
+    }
+  }
+
   part.check(samples)
   species = species_in(samples)
   by_name = part.select(samples).group_by(sample => name_of(sample.group.key, attribute))
 
   var pieces = by_name.map((name, own) => NamedPart { name, report: summarize_part(own, species) })
+  prove every name, own in by_name { own == part.only(name).own(samples) } by {
+    prove part.has(own[0].group.key) and name_of(own[0].group.key, attribute) == name
+    only_narrows(part, attribute, own[0].group.key, samples)
+  }
+
+  prove every name: Name {
+    by_name.has(name)
+      == keys_of(samples).any(key => part.has(key) and name_of(key, attribute) == name)
+  }
+
+  prove every name: Name { pieces.any(piece => piece.name == name) == by_name.has(name) }
+  prove every piece in pieces {
+    by_name.has(piece.name) and piece.report.is_total_of(by_name[piece.name])
+  }
+
+  prove every piece in pieces {
+    every name: Species { piece.report.species.has(name) == species.has(name) }
+  }
+
   pieces.sort_by(piece => piece.name.order())
   pieces
+}
+
+// Asking for just one of the part's names picks the part's groups that have that name.
+proof fn only_narrows(part: Part, attribute: Attribute, key: GroupKey, samples: [Sample]) {
+  require part.has(key)
+
+  spec name = name_of(key, attribute)
+  claim part.only(name).own(samples)
+    == part.own(samples).filter(sample => name_of(sample.group.key, attribute) == name)
+
+  prove every other: GroupKey {
+    part.only(name).has(other) == (part.has(other) and name_of(other, attribute) == name)
+  }
 }
 
 // A key to sort one attribute's names by.
@@ -133,6 +199,18 @@ pub fn compare(
   label: Label,
   samples: [Sample],
 ) -> Estimate fails BadPart | BadComparison {
+  claim succeeds
+    == (first.is_known(keys_of(samples))
+      and second.is_known(keys_of(samples))
+      and not samples.any(
+        sample => sample.group.photos > 0
+          and first.has(sample.group.key)
+          and second.has(sample.group.key)
+      )
+      and first_effort > 0
+      and second_effort > 0
+      and if label is :animal(name) { has_species(samples, name) })
+
   first.check(samples)
   second.check(samples)
   (in_first, in_second) = (first.select(samples), second.select(samples))

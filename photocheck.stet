@@ -4,12 +4,13 @@
 // to check, and `record` with each verdict, until there's no round left. `report` has the results,
 // and `report_on`, `split` and `compare` have those of parts of the network.
 
-import ./catalog { Catalog, Label, PhotoId, Species }
+import ./catalog { Catalog, GroupKey, Label, PhotoId, Species }
 import ./estimate { Estimate }
-import ./parts { Attribute, BadComparison, BadPart, NamedPart, Part }
+import ./parts { Attribute, BadComparison, BadPart, NamedPart, Part, names_once }
 import ./plan { Plan, Refusal, pilot_leaves_enough, variability }
 import ./report {
-  PartReport, Report, keys_of, samples_of, species_match_record, summarize, was_predicted_or_seen,
+  PartReport, Report, Sample, are_of_pools, has_species, have_verdicts_of, keys_of, samples_of,
+  species_match_record, summarize, was_predicted_or_seen,
 }
 import ./sampler {
   BadVerdict, Draw, Round, Sampler, Verdict, adds_draws, answered_in, drawn_from, piloted,
@@ -285,6 +286,16 @@ spec fn Survey.is_finished(self) -> Bool {
   @sampler.draws.count((_, draw) => draw.verdict is not none) == @plan.budget
 }
 
+spec fn Survey.keys(self) -> [GroupKey] { @sampler.pools.map(pool => pool.key) }
+
+// True if the report has the whole report's rows, and the exact numbers of the part's own photos
+// and draws.
+spec fn Survey.agrees_with(self, found: PartReport, part: Part) -> Bool {
+  has_totals_of(found, part, @sampler.pools, @sampler.draws.values()) and every name: Species {
+    found.species.has(name) == was_predicted_or_seen(name, @sampler.pools, @sampler.draws.values())
+  }
+}
+
 fn Survey.check_finished(self) fails Unfinished {
   checks_left = @plan.budget - @sampler.draws.count((_, draw) => draw.verdict is not none)
   if checks_left > 0 { fail Unfinished { checks_left } }
@@ -294,18 +305,11 @@ fn Survey.check_finished(self) fails Unfinished {
 // survey has to be finished. A small part has few checks, and so has wide intervals.
 export fn Survey.report_on(self, part: Part) -> PartReport fails Unfinished | BadPart {
   claim (fails Unfinished) == not @is_finished()
-  claim succeeds == (@is_finished() and part.is_known(@sampler.pools.map(pool => pool.key)))
-  claim if succeeds { has_totals_of(result, part, @sampler.pools, @draws()) }
-  claim if succeeds {
-    every name: Species {
-      result.species.has(name) == was_predicted_or_seen(name, @sampler.pools, @draws())
-    }
-  }
+  claim succeeds == (@is_finished() and part.is_known(@keys()))
+  claim if succeeds { @agrees_with(result, part) }
 
   @check_finished()
-  samples = samples_of(@plan, @sampler)
-  prove keys_of(samples) == @sampler.pools.map(pool => pool.key)
-  proof species_match_record(samples, @sampler.pools, @sampler.draws.values())
+  samples = @samples()
   found = parts.report_on(part, samples)
   proof totals_match_record(found, part, samples, @sampler.pools, @sampler.draws.values())
   found
@@ -316,8 +320,29 @@ export fn Survey.report_on(self, part: Part) -> PartReport fails Unfinished | Ba
 // first.
 export fn Survey.split(self, part: Part, attribute: Attribute) -> List<NamedPart>
     fails Unfinished | BadPart {
+  claim (fails Unfinished) == not @is_finished()
+  claim succeeds == (@is_finished() and part.is_known(@keys()))
+  claim if succeeds { names_once(result, part, attribute, @keys()) }
+  claim if succeeds {
+    every piece in result { @agrees_with(piece.report, part.only(piece.name)) }
+  }
+
   @check_finished()
-  parts.split(part, attribute, samples_of(@plan, @sampler))
+  samples = @samples()
+  pieces = parts.split(part, attribute, samples)
+  prove every piece in pieces {
+    has_totals_of(piece.report, part.only(piece.name), @sampler.pools, @sampler.draws.values())
+  } by {
+    totals_match_record(
+      piece.report,
+      part.only(piece.name),
+      samples,
+      @sampler.pools,
+      @sampler.draws.values(),
+    )
+  }
+
+  pieces
 }
 
 // Returns the first part's corrected count of `label` per unit of its effort, such as a camera day,
@@ -331,6 +356,32 @@ export fn Survey.compare(
   second_effort: u64,
   label: Label,
 ) -> Estimate fails Unfinished | BadPart | BadComparison {
+  claim (fails Unfinished) == not @is_finished()
+  claim succeeds
+    == (@is_finished()
+      and first.is_known(@keys())
+      and second.is_known(@keys())
+      and not @keys().any(key => first.has(key) and second.has(key))
+      and first_effort > 0
+      and second_effort > 0
+      and if label is :animal(name) {
+        was_predicted_or_seen(name, @sampler.pools, @sampler.draws.values())
+      })
+
   @check_finished()
-  parts.compare(first, first_effort, second, second_effort, label, samples_of(@plan, @sampler))
+  parts.compare(first, first_effort, second, second_effort, label, @samples())
+}
+
+fn Survey.samples(self) -> List<Sample> {
+  spec draws = @sampler.draws.values()
+
+  claim are_of_pools(result, @sampler.pools) and have_verdicts_of(result, draws)
+  claim keys_of(result) == @keys()
+  claim every name: Species {
+    has_species(result, name) == was_predicted_or_seen(name, @sampler.pools, draws)
+  }
+
+  samples = samples_of(@plan, @sampler)
+  proof species_match_record(samples, @sampler.pools, draws)
+  samples
 }
