@@ -103,3 +103,76 @@ proof fn confirmed_match(
     draw => is_from(draw, part, pools) and draw.verdict == verdict,
   )
 }
+
+// **However the network is divided into parts, their exact numbers add up to the whole's.** The
+// right side of each claim is what the whole report is proved to have.
+pub proof fn parts_add_up(
+  division: [Part],
+  pools: [Pool],
+  draws: [Draw],
+  label: Label,
+  verdict: Verdict,
+) {
+  require every pool in pools { division.count(part => part.has(pool.key)) == 1 }
+  require every draw in draws { draw.group < pools.size }
+  claim division.sum(part => photos(part, pools)) == pools.sum(pool => pool.size)
+  claim division.sum(part => checks(part, pools, draws))
+    == draws.count(draw => draw.verdict is not none)
+  claim division.sum(part => predicted(part, label, pools))
+    == pools.sum(pool => if pool.key.predicted == label { pool.size } else { 0 })
+  claim division.sum(part => confirmed(part, verdict, pools, draws))
+    == draws.count(draw => draw.verdict == verdict)
+
+  each_once(
+    division,
+    pools,
+    (part, pool) => part.has(pool.key),
+    pool => pool.size,
+    part => photos(part, pools),
+  )
+  each_once(
+    division,
+    pools,
+    (part, pool) => part.has(pool.key),
+    pool => if pool.key.predicted == label { pool.size } else { 0 },
+    part => predicted(part, label, pools),
+  )
+  each_once(
+    division,
+    draws,
+    (part, draw) => is_from(draw, part, pools),
+    draw => if draw.verdict is not none { 1 } else { 0 },
+    part => checks(part, pools, draws),
+  )
+  each_once(
+    division,
+    draws,
+    (part, draw) => is_from(draw, part, pools),
+    draw => if draw.verdict == verdict { 1 } else { 0 },
+    part => confirmed(part, verdict, pools, draws),
+  )
+}
+
+// If each item is in just one part, the parts' totals add up to that of all the items.
+proof fn each_once<T: Exact>(
+  division: [Part],
+  items: [T],
+  holds: fn(Part, T) -> Bool,
+  amount: fn(T) -> Int,
+  total: fn(Part) -> Int,
+) {
+  require every item in items { division.count(part => holds(part, item)) == 1 }
+  require every part in division {
+    total(part) == items.sum(item => if holds(part, item) { amount(item) } else { 0 })
+  }
+
+  claim division.sum(total) == items.sum(amount)
+
+  sum_by_rows_or_columns(
+    division,
+    items,
+    (part, item) => if holds(part, item) { amount(item) } else { 0 },
+    total,
+    amount,
+  )
+}
