@@ -149,10 +149,6 @@ proof fn confirmed_in_record(samples: [Sample], draws: [Draw], verdict: Verdict)
   require have_verdicts_of(samples, draws)
   claim confirmed_in(samples, verdict) == draws.count(draw => draw.verdict == verdict)
 
-  prove every at, sample in samples {
-    sample.confirms(verdict) == draws.count(draw => draw.group == at and draw.verdict == verdict)
-  }
-
   count_by_group(
     samples,
     sample => sample.confirms(verdict),
@@ -210,6 +206,8 @@ pub fn summarize(plan: Plan, sampler: Sampler) -> Report {
   proof species_match_record(samples, sampler.pools, draws)
   proof confirmed_in_record(samples, draws, :unreadable)
   proof count_is_of_record(whole.no_animal, :no_animal, samples, draws)
+
+  // Each species' row follows from the same lemma as "no animal".
   prove every name, count in whole.species { count.is_of(:animal(name), groups, draws) } by {
     count_is_of_record(count, :animal(name), samples, draws)
   }
@@ -266,8 +264,6 @@ pub fn samples_of(plan: Plan, sampler: Sampler) -> List<Sample> {
 
   var samples = List<Sample>()
   for at, pool in sampler.pools {
-    invariant samples.size == at
-
     (pilot, follow_up) = (pilots[at], follow_ups[at])
     (pilot_covers, ceded) = pilot_share(pool.size, pilot.size, by_size_alone[at], follow_up.size)
     group = GroupReport {

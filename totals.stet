@@ -70,10 +70,6 @@ proof fn checks_match(part: Part, samples: [Sample], pools: [Pool], draws: [Draw
   require are_of_pools(samples, pools), have_verdicts_of(samples, draws)
   claim part.own(samples).sum(sample => sample.checks()) == checks(part, pools, draws)
 
-  prove every at, sample in samples {
-    sample.checks() == draws.count(draw => draw.group == at and draw.verdict is not none)
-  }
-
   count_by_group(
     samples,
     sample => if part.has(sample.group.key) { sample.checks() } else { 0 },
@@ -91,10 +87,6 @@ proof fn confirmed_match(
 ) {
   require are_of_pools(samples, pools), have_verdicts_of(samples, draws)
   claim confirmed_in(part.own(samples), verdict) == confirmed(part, verdict, pools, draws)
-
-  prove every at, sample in samples {
-    sample.confirms(verdict) == draws.count(draw => draw.group == at and draw.verdict == verdict)
-  }
 
   count_by_group(
     samples,
