@@ -2,13 +2,15 @@
 
 A library for Rust programs. It chooses which automatically labeled wildlife photos a volunteer
 should check, and estimates from the verdicts how often the labels are right. It returns corrected
-photo counts per species with approximate 95% intervals, and a record of every draw. Your program
-keeps the images and asks the volunteers.
+photo counts per species with approximate 95% intervals, and a record of every draw. It can also
+report on parts of the network, and compare them. Your program keeps the images and asks the
+volunteers.
 
 ## Try it
 
 Build the crate, and run the small caller in hosts/rust on a made-up network of five million photos
-with 5,000 checks. That takes about 3 seconds and 270 MB.
+with 5,000 checks. It prints the whole network, and then a split by lighting. That takes about
+3 seconds and 270 MB.
 
 ```sh
 stet release --lib rust photocheck.stet -o dist/rust
@@ -26,6 +28,28 @@ fox            341692     307301    292470 to 323035    316274  87.8% (84.4 to 9
 lynx            22963      25551      21406 to 32692     24524  100.0% (98.1 to 100.0)
 no animal     2813663    2675006  2640993 to 2708834   2663966  95.5% (94.6 to 96.3)
 unreadable                139176    114056 to 164605    149929
+
+day: 2770 checks of 2997535 photos
+labels that are right: 98.7% (98.2 to 99.1)
+
+            predicted  corrected        95% interval     truth  label is right
+boar           379110     385780    375597 to 396502    386868  100.0% (98.9 to 100.0)
+deer           745419     739681    724722 to 754844    742457  98.0% (96.6 to 99.1)
+fox            198539     190475    182651 to 199340    193520  96.4% (93.0 to 98.8)
+lynx            14734      14529      13969 to 19523     15048  100.0% (97.1 to 100.0)
+no animal     1659733    1635673  1618461 to 1652685   1629892  99.0% (98.3 to 99.5)
+unreadable                 31397      19498 to 45845     29750
+
+night: 2230 checks of 2002465 photos
+labels that are right: 90.2% (88.7 to 91.6)
+
+            predicted  corrected        95% interval     truth  label is right
+boar           213293     247671    231362 to 264643    244385  100.0% (98.2 to 100.0)
+deer           483860     479834    455983 to 503918    471597  89.8% (86.6 to 92.6)
+fox            143153     116826    103489 to 131078    122754  75.5% (68.1 to 82.8)
+lynx             8229      11022       6977 to 18015      9476  100.0% (96.8 to 100.0)
+no animal     1153930    1039333  1008958 to 1069504   1034074  90.3% (88.2 to 92.1)
+unreadable                107780     85870 to 129899    120179
 ```
 
 ## Use it
@@ -68,11 +92,59 @@ fn ask_volunteer(id: u64) -> Verdict {
 
 A round's photos can go to many volunteers at once, and be answered in any order.
 
+**Offer volunteers a list of names,** and don't have them type one. Names match exactly, so a
+volunteer's "Lynx" is a new species, and makes a predicted "lynx" wrong.
+
 To survive a restart, save `survey.draws()` after each `next_round`, before you hand its photos out,
 and keep the verdicts in it up to date. `Survey::resume(&catalog, &plan, &saved)` then carries on.
 The saved draws that have no verdict are the ones still to answer. Save a round all at once, and
 keep the plan and the photos as they were. A record with part of a round is refused. One that has
 lost its whole last round looks like an earlier save, so that round would be requested again.
+
+## Parts of the network
+
+A `Part` lists sites, lightings and predicted labels, and holds the photos that match all three. A
+list that's `None` matches every photo. Once the whole survey is finished, you can report on a part,
+split it, or compare it with another. This carries on from the example above:
+
+```rust
+use stet_photocheck::{Attribute, Part};
+
+let day = Part { lightings: Some(vec!["day".into()]), ..Part::default() };
+let night = Part { lightings: Some(vec!["night".into()]), ..Part::default() };
+
+let report = survey.report_on(&night)?;
+println!("{:.0} deer photos at night", report.species["deer"].corrected.value);
+
+for site in survey.split(&night, Attribute::Site)? {
+    println!("{}: {} checks of {} photos", site.name, site.report.checks, site.report.photos);
+}
+
+// The cameras ran for 420 hours by day, and 300 by night.
+let more = survey.compare(&day, 420, &night, 300, &Label::Animal("deer".into()))?;
+println!("{:.1} more per hour by day ({:.1} to {:.1})", more.value, more.low, more.high);
+```
+
+- **Small parts have wide intervals.** A part's figures come from its own checks alone, and the
+  budget is divided for the whole network's sake. So a species that wasn't seen in a part has a
+  count of 0, but may have a large upper limit. Raise `minimum_per_group` if each site matters.
+- **A comparison covers labeling mistakes only,** and not the luck of which animals passed the
+  cameras. An interval that leaves out 0 says that these photos differ, and not that the places do.
+- A split by predicted label shows what each label is mistaken for.
+- Splitting 1,000 sites with 20 groups each takes about one and a half times as long as the whole
+  report. Every part has a row for every species, so hundreds of species and next to no checks make
+  it slower: with 300 species and two checks a site, it took nine times as long, or 0.2 seconds.
+
+A refusal leaves the survey usable, and gives one of these reasons:
+
+| Reason | When |
+|-|-|
+| `Unfinished` | The survey has checks to go, even if the part's own are in. This comes first. |
+| `BadPart::EmptyList` | A list is empty. |
+| `BadPart::UnknownName` | No photo of the survey has a listed name. |
+| `BadComparison::SharedPhotos` | The parts share a photo. |
+| `BadComparison::ZeroEffort` | An effort is 0. |
+| `BadComparison::UnknownSpecies` | The species has no row in the whole report. |
 
 ## How it works
 
@@ -115,13 +187,20 @@ a full check, where they become exact.
 - A requested photo takes its first verdict. Any other is refused, and changes nothing.
 - In each row of a report, `predicted` is the size of all the groups with that label, and
   `confirmed` counts just the draws with that verdict. So an unreadable photo is never confirmed as
-  "no animal". Which species get a row is only tested.
+  "no animal". A species has a row exactly when it was predicted or seen.
 - Each verdict is gathered under its own group and round. When a round's verdicts are tallied, an
   unreadable photo counts toward no label, and makes none right or wrong. Which tallies go into each
   estimate, and turning them into one, are only tested.
 - A pilot cedes photos only to make room for its follow-up's own, and never more than the checks by
   which that follow-up exceeds the one planned by size alone. Working out that planned follow-up,
   and how far the ceded photos move an estimate, are only tested.
+- A part has the whole report's rows. Its photos, checks, `predicted` and `confirmed` count just its
+  own groups and the draws from them, so here too an unreadable photo is never confirmed as
+  "no animal". However the network is divided into parts, those numbers add up to the whole's.
+- A split gives each name that has photos in the part, once, with the rows and those exact numbers
+  that asking for it alone would give. The names' order is only tested.
+- A part, a split and a comparison are refused exactly when a reason in the table above applies, and
+  as unfinished whenever the survey is. Which of the other reasons is given is only tested.
 
 The proofs cover the calls that return. They don't rule out a panic, which would close the handle.
 
@@ -131,6 +210,12 @@ The proofs cover the calls that return. They don't rule out a panic, which would
 - The corrected counts add up to the number of photos, and are exact if every photo is checked.
   Every count and accuracy agrees with a plain model that works from the record.
 - While a photo is unchecked, a count's interval holds at least two whole numbers.
+- A part's corrected counts and accuracies agree with the same model, and those of any division add
+  up to the whole's apart from rounding. The part that is everything has the whole report's figures,
+  and a split has those of each part alone. A part's counts don't gain from its unreadable photos.
+- A part's count or a comparison has no width only if every photo in it was checked, and stays
+  within what the checks and unchecked photos allow. A comparison agrees with its parts' reports,
+  and swapping them mirrors it.
 - For one large group, the ends of an interval are close to the exact binomial limits, even if every
   check agreed. For one group of up to 400 photos, with few of them checked or few left, at least
   95% of all possible samples give an interval that holds the truth.
@@ -138,9 +223,12 @@ The proofs cover the calls that return. They don't rule out a panic, which would
   their standard errors match the real errors, and at least 95% of their intervals hold the truth.
   That's for the networks in calibration.tests, and isn't a promise for every network. The surveys
   that check most of the photos, above, are in hosts/rust/tests/lean.rs.
+- At least 95% of the intervals of parts and comparisons hold the truth, in the simulated surveys of
+  calibration.tests, and over all possible samples when one small group is compared with another.
 - Each report checks at run time that every group has a pilot, that it has a follow-up unless the
   pilot checked it in full, and that each round stands for at least its own photos.
 - `resume` checks on every call that the rebuilt survey has exactly the saved draws. That it accepts
   a good record is tested.
 - The Rust caller is tested, with several volunteers at once and at full size, by test/hosts.sh.
-  That also times a million checks in 20,000 groups, which take a few seconds.
+  That also times a million checks in 20,000 groups, which take a few seconds, and a split of
+  1,000 sites, which has to take no longer than five whole reports.
