@@ -17,6 +17,9 @@ None.
    add up exactly to the whole's, and their corrected counts do so apart from rounding.
 9. In a part or a comparison, an unreadable photo never counts as no animal, and no count or
    difference is shown as certain while unchecked photos could change it.
+10. In a finished survey, every photo with a label that the plan lists has a verdict.
+11. A plan that lists no label gives the draws and figures that it gave before labels could be
+    listed, so surveys that were saved then still resume.
 
 ## Other rules
 
@@ -36,8 +39,8 @@ None.
 - The draws depend on the seed, the plan, the photos and the pilot's verdicts, and not on the order
   in which photos were added or verdicts came in.
 - A saved record holds only the draws, and not the plan. So until the follow-up is drawn, `resume`
-  accepts another budget. One that's chosen from the pilot's verdicts falls outside the reasoning
-  behind rule 6.
+  accepts another budget or another list of labels. One that's chosen from the pilot's verdicts
+  falls outside the reasoning behind rule 6.
 - The follow-up isn't drawn until every pilot photo has a verdict, and there's no report until every
   check has one. A photo that's been lost has to be recorded as unreadable.
 - Counts are whole numbers, so an interval reaches one extra photo to each side, as far as the
@@ -49,6 +52,21 @@ None.
   alone, and the pilot never cedes more photos than those extra checks. Each ceded photo moves a
   count by at most one, and the interval is widened by as much as it moved. The follow-up
   isn't capped to prevent this.
+
+### Labels that are checked in full
+
+- A plan may list predicted labels, including "no animal". Every photo with a listed label is
+  requested, at every site and in every lighting. What a volunteer sees never makes a group listed.
+- The list's order doesn't matter, and a label that's listed twice counts once.
+- The pilot doesn't depend on the list. The rest of the listed photos come in the follow-up, mixed
+  in with the others, and count in the record, reports, parts and comparisons like any others.
+- Listed photos come out of the budget (rule 2), and never out of another group's minimum (rule 3).
+  A listed group's minimum is all of its photos. So a budget that can't cover them and the other
+  minimums is refused as too small, and the refusal gives the smallest one that would do.
+- The other groups divide what the listed photos leave. That also goes for the follow-up "by size
+  alone" in the exception to rule 6, so a listed group cedes nothing.
+- A listed label that no photo has is refused at the start, and the refusal gives it. Of several, it
+  gives the first in a split's order. Having no photos is refused before that, and the budget after.
 
 ### Parts, splits and comparisons
 
