@@ -1,11 +1,16 @@
 // Surveys whose plan lists labels to check in full.
 
+import ./catalog { Label }
 import ./estimate { Estimate }
+import ./model { exactly }
 import ./network { Network, deer, empty, fox, lynx, plan_of, unreadable }
-import ./photocheck { Survey }
+import ./parts { Part }
+import ./photocheck { RecordMismatch, Survey }
+import ./plan { Plan }
 import ./sampler { Draw, Round, Verdict }
 
 const wolf = Verdict.shows(:animal("wolf"))
+const labeled_lynx = Part { predicted: [:animal("lynx")] }
 
 // 3,092 photos, of which 62 are labeled lynx and 30 wolf.
 fn with_rare_species() -> Network {
@@ -17,6 +22,112 @@ fn with_rare_species() -> Network {
   network.add("pond", :animal("lynx"), [(2, lynx)])
   network.add("pond", :animal("wolf"), [(24, wolf), (6, fox)], "night")
   network
+}
+
+fn is_labeled_lynx(photo: u64) -> Bool { 1000 <= photo < 1040 or 3040 <= photo < 3062 }
+
+fn listing(labels: [Label], seed: u64 = 1, budget: Size = 300) -> Plan {
+  plan_of(budget, 3, 5, seed, check_in_full: labels)
+}
+
+test "a listed label has its usual pilot, and the rest of its photos in the follow-up" (seed: u64) {
+  network = with_rare_species()
+  var survey = Survey.new(network.catalog, listing([:animal("lynx")], seed))
+  var unlisted = Survey.new(network.catalog, listing([], seed))
+  pilot = survey.next_round() else panic("there's a pilot")
+  expect unlisted.next_round() == pilot
+  expect pilot.size == 17 and pilot.count(is_labeled_lynx) == 8
+
+  for photo in pilot { survey.record(photo, network.truth[Int(photo)]) }
+  follow_up = survey.next_round() else panic("there's a follow-up")
+  expect follow_up.size == 283 and follow_up.count(is_labeled_lynx) == 54
+}
+
+test "the part with a listed label is exact" (seed: u64) {
+  report = with_rare_species().finish(listing([:animal("lynx")], seed)).report_on(labeled_lynx)
+
+  expect report.photos == 62 and report.checks == 62 and report.accuracy == exactly(32.0 / 57.0)
+  expect report.species["lynx"].corrected == exactly(32.0)
+  expect report.species["fox"].corrected == exactly(10.0)
+  expect report.no_animal.corrected == exactly(15.0)
+  expect report.unreadable.corrected == exactly(5.0)
+}
+
+test "splits and comparisons within a listed label are exact" (seed: u64) {
+  survey = with_rare_species().finish(listing([:animal("lynx")], seed))
+  pieces = survey.split(labeled_lynx, :site)
+  expect pieces.map(piece => (piece.name, piece.report.species["lynx"].corrected)) == [
+    (:site("marsh"), exactly(5.0)),
+    (:site("pond"), exactly(2.0)),
+    (:site("ridge"), exactly(25.0)),
+  ]
+
+  ridge = Part { ..labeled_lynx, sites: ["ridge"] }
+  marsh = Part { ..labeled_lynx, sites: ["marsh"] }
+  expect survey.compare(ridge, 10, marsh, 5, :animal("lynx")) == exactly(1.5)
+}
+
+test "a listed species may still be among the photos with other labels" (seed: u64) {
+  row = with_rare_species().survey(listing([:animal("lynx")], seed)).species["lynx"]
+  expect row.accuracy == exactly(32.0 / 57.0)
+  expect row.corrected.low == 32.0 and row.corrected.value == 32.0 and row.corrected.high >= 33.0
+}
+
+test "the list's order doesn't matter, and a repeated label counts once" (seed: u64) {
+  network = with_rare_species()
+  survey = network.finish(listing([:animal("lynx"), :animal("wolf"), :animal("lynx")], seed))
+  expect survey.report() == network.survey(listing([:animal("wolf"), :animal("lynx")], seed))
+
+  report = survey.report_on(Part { predicted: [:animal("wolf")] })
+  expect report.photos == 30 and report.checks == 30 and report.accuracy == exactly(0.8)
+  expect report.species["wolf"].corrected == exactly(24.0)
+  expect report.species["fox"].corrected == exactly(6.0)
+}
+
+test "no animal may be listed" (seed: u64) {
+  network = with_rare_species()
+  var survey = Survey.new(network.catalog, listing([:no_animal], seed, budget: 2500))
+  requested = network.answer_all(edit survey)
+
+  expect requested.size == 2500 and requested.count(photo => 1040 <= photo < 3040) == 2000
+  expect survey.report_on(Part { predicted: [:no_animal] }).no_animal.corrected == exactly(2000.0)
+}
+
+test "seeing a listed species doesn't make a group a listed one" (seed: u64) {
+  var network = Network {}
+  network.add("ridge", :animal("deer"), [(100, lynx)])
+  network.add("ridge", :animal("lynx"), [(20, deer)])
+  network.add("ridge", :animal("wolf"), [(100, wolf)])
+  report = network.survey(listing([:animal("lynx")], seed, budget: 60))
+
+  expect report.groups.map(group => group.follow_up_checks) == [17, 17, 17]
+}
+
+test "the budget has to cover the listed photos and every other group's minimum" {
+  catalog = with_rare_species().catalog
+  lynxes = [Label.animal("lynx")]
+  expect Survey.new(catalog, listing(lynxes, budget: each(0, 27, 76))) fails :budget_too_small(77)
+  expect Survey.new(catalog, listing(lynxes, budget: each(77, 3092))) succeeds
+  expect Survey.new(catalog, listing(lynxes, budget: 3093)) fails :budget_too_large(3092)
+  expect Survey.new(catalog, listing([:no_animal])) fails :budget_too_small(2022)
+}
+
+test "a survey that's saved halfway through its follow-up resumes with the same list" (seed: u64) {
+  network = with_rare_species()
+  plan = listing([:animal("lynx")], seed)
+  var survey = Survey.new(network.catalog, plan)
+  pilot = survey.next_round() else panic("there's a pilot")
+  for photo in pilot { survey.record(photo, network.truth[Int(photo)]) }
+  follow_up = survey.next_round() else panic("there's a follow-up")
+  half = follow_up.size / 2
+  for photo in follow_up[..half] { survey.record(photo, network.truth[Int(photo)]) }
+
+  saved = survey.draws()
+  expect Survey.resume(network.catalog, listing([], seed), saved) fails RecordMismatch {}
+
+  var resumed = Survey.resume(network.catalog, plan, saved)
+  for photo in follow_up[half..] { resumed.record(photo, network.truth[Int(photo)]) }
+  expect resumed.report() == network.survey(plan)
 }
 
 fn figures(estimate: Estimate) -> List<F64> {

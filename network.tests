@@ -31,8 +31,14 @@ pub fn Network.add(
   }
 }
 
-pub fn plan_of(budget: Size, pilot: Size, minimum: Size, seed: u64 = 1) -> Plan {
-  Plan { budget, pilot_per_group: pilot, minimum_per_group: minimum, seed }
+pub fn plan_of(
+  budget: Size,
+  pilot: Size,
+  minimum: Size,
+  seed: u64 = 1,
+  check_in_full: [Label] = [],
+) -> Plan {
+  Plan { budget, pilot_per_group: pilot, minimum_per_group: minimum, seed, check_in_full }
 }
 
 // Answers every request that's left, and returns the photos that were requested.

@@ -48,12 +48,12 @@ RecordMismatch is Shown {
 // A stratified sample that's being checked. It doesn't see photos that are added to its catalog
 // later.
 pub type Survey { plan: Plan, sampler: Sampler, stage: Stage }
-  claim @plan.fits(@sampler.sizes())
+  claim @plan.fits(@sampler.pools)
   claim if @stage is :not_started {
     @sampler.draws.size == 0 and every pool in @sampler.pools { pool.undrawn.size == pool.size }
   }
   claim if @stage is :pilot {
-    @sampler.draws.size == @sampler.sizes().sum(size => @plan.pilot_checks(size))
+    @sampler.draws.size == @sampler.pools.sum(pool => @plan.pilot_checks(pool.size))
       and every pool in @sampler.pools {
         pool.undrawn.size == pool.size - @plan.pilot_checks(pool.size)
       }
@@ -66,7 +66,7 @@ pub type Survey { plan: Plan, sampler: Sampler, stage: Stage }
   // **The budget is spent exactly, and every group gets its minimum.**
   claim if @stage is :follow_up {
     @sampler.draws.size == @plan.budget and every group, pool in @sampler.pools {
-      drawn_from(@sampler.draws, group) >= min(pool.size, @plan.minimum_per_group)
+      drawn_from(@sampler.draws, group) >= @plan.minimum_of(pool)
     }
   }
 
@@ -80,7 +80,7 @@ export fn Survey.new(catalog: Catalog, plan: Plan) -> Survey fails Refusal {
   claim if succeeds { identical(result.sampler.catalog, catalog) }
 
   sampler = Sampler.new(catalog, plan.seed)
-  plan.check_budget(sampler.sizes())
+  plan.check(sampler.pools)
   Survey { plan, sampler, stage: :not_started }
 }
 
@@ -135,16 +135,15 @@ export fn Survey.next_round(edit self) -> List<PhotoId>? fails Unanswered {
   claim @plan == old @plan and identical(@sampler.catalog, old @sampler.catalog)
 
   @check_answered()
-  sizes = @sampler.sizes()
   match @stage {
     :not_started => {
-      quotas = sizes.map(size => @plan.pilot_checks(size))
+      quotas = @sampler.pools.map(pool => @plan.pilot_checks(pool.size))
       @stage = :pilot
       @sampler.draw_round(:pilot, quotas)
     }
     :pilot => {
       variabilities = @sampler.verdicts(:pilot).map(verdicts => variability(verdicts))
-      quotas = @plan.follow_up_checks(sizes, variabilities)
+      quotas = @plan.follow_up_checks(@sampler.pools, variabilities)
       @stage = :follow_up
       @sampler.draw_round(:follow_up, quotas)
     }
@@ -260,12 +259,12 @@ export fn Survey.report(self) -> Report fails Unfinished {
   @check_finished()
 
   prove @stage is :follow_up
-    or @sampler.sizes().sum(size => @plan.pilot_checks(size)) == @plan.budget
+    or @sampler.pools.sum(pool => @plan.pilot_checks(pool.size)) == @plan.budget
 
   // Without this step, the next takes a long search.
-  proof pilot_leaves_enough(@plan, @sampler.sizes())
+  proof pilot_leaves_enough(@plan, @sampler.pools)
   prove every group, pool in @sampler.pools {
-    drawn_from(@sampler.draws, group) >= min(pool.size, @plan.minimum_per_group)
+    drawn_from(@sampler.draws, group) >= @plan.minimum_of(pool)
   }
 
   prove @stage is not :not_started or @sampler.pools.is_empty()

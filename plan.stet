@@ -1,7 +1,8 @@
 // How a budget is spent: a pilot of the same size in every group, and then one follow-up round.
 
 import ./allocation { Demand, allocate }
-import ./sampler { Verdict }
+import ./catalog { Label }
+import ./sampler { Pool, Verdict }
 
 // The choices that a survey is made from. A group with fewer photos than the pilot or the minimum
 // asks for is checked in full.
@@ -15,12 +16,16 @@ pub data Plan {
   minimum_per_group: Size,
   // The same seed, photos and verdicts give the same draws.
   seed: u64,
+  // Every photo with one of these predicted labels is checked, out of the same budget: its group's
+  // minimum is all of its photos. Their order doesn't matter, and nor do repeats.
+  check_in_full: List<Label> = [],
 } where 1 <= pilot_per_group < minimum_per_group
 
 // Why a budget was refused.
 pub type Refusal =
   | no_photos
-  // It takes this many checks to give every group its minimum.
+  // It takes this many checks to give every group its minimum, which for a listed label is all of
+  // its photos.
   | budget_too_small(needed: Size)
   // There are only this many photos, and none is requested twice.
   | budget_too_large(photos: Size)
@@ -35,16 +40,35 @@ Refusal is Shown {
   }
 }
 
-// True if the whole budget can be spent on groups of these sizes, with each getting its minimum.
-pub spec fn Plan.fits(self, sizes: [Size]) -> Bool {
-  sizes.sum(size => min(size, @minimum_per_group)) <= @budget <= sizes.sum()
+// The fewest checks that a group may get in both rounds together.
+pub spec fn Plan.minimum_of(self, pool: Pool) -> Int {
+  if @check_in_full.has(pool.key.predicted) {
+    pool.size
+  } else {
+    min(pool.size, @minimum_per_group)
+  }
 }
 
-pub fn Plan.check_budget(self, sizes: [Size]) fails Refusal {
-  claim succeeds == (sizes.sum() > 0 and @fits(sizes))
+fn Plan.minimums(self, pools: [Pool]) -> List<Size> {
+  claim result.size == pools.size and every at, pool in pools { result[at] == @minimum_of(pool) }
 
-  photos = sizes.sum()
-  needed = sizes.sum(size => min(size, @minimum_per_group))
+  // The list may be long, so it isn't searched for each group.
+  listed = Set.of(@check_in_full)
+  pools.map(pool => {
+    if listed.has(pool.key.predicted) { pool.size } else { min(pool.size, @minimum_per_group) }
+  })
+}
+
+// True if the whole budget can be spent on these groups, with each getting its minimum.
+pub spec fn Plan.fits(self, pools: [Pool]) -> Bool {
+  pools.sum(pool => @minimum_of(pool)) <= @budget <= pools.sum(pool => pool.size)
+}
+
+pub fn Plan.check(self, pools: [Pool]) fails Refusal {
+  claim succeeds == (pools.sum(pool => pool.size) > 0 and @fits(pools))
+
+  photos = pools.sum(pool => pool.size)
+  needed = @minimums(pools).sum()
   if photos == 0 { fail :no_photos }
   if @budget < needed { fail :budget_too_small(needed) }
   if @budget > photos { fail :budget_too_large(photos) }
@@ -53,37 +77,38 @@ pub fn Plan.check_budget(self, sizes: [Size]) fails Refusal {
 pub fn Plan.pilot_checks(self, size: Size) -> Size { min(size, @pilot_per_group) }
 
 // A budget that covers the minimums has room, after the pilot, for what any one group still lacks.
-pub proof fn pilot_leaves_enough(plan: Plan, sizes: [Size]) {
-  claim every size in sizes {
-    sizes.sum(each => plan.pilot_checks(each))
-        + min(size, plan.minimum_per_group)
-        - plan.pilot_checks(size)
-      <= sizes.sum(each => min(each, plan.minimum_per_group))
+pub proof fn pilot_leaves_enough(plan: Plan, pools: [Pool]) {
+  claim every pool in pools {
+    pools.sum(each => plan.pilot_checks(each.size))
+        + plan.minimum_of(pool)
+        - plan.pilot_checks(pool.size)
+      <= pools.sum(each => plan.minimum_of(each))
   }
 }
 
 // Divides the checks that the pilot leaves, in proportion to each group's size times its
 // variability.
-pub fn Plan.follow_up_checks(self, sizes: [Size], variabilities: [F64]) -> List<Size> {
-  require variabilities.size == sizes.size
-  proved require @fits(sizes)
-  claim result.size == sizes.size
-  claim sizes.sum(size => @pilot_checks(size)) + result.sum() == @budget
-  claim every at, size in sizes {
-    min(size, @minimum_per_group) <= @pilot_checks(size) + result[at] <= size
+pub fn Plan.follow_up_checks(self, pools: [Pool], variabilities: [F64]) -> List<Size> {
+  require variabilities.size == pools.size
+  proved require @fits(pools)
+  claim result.size == pools.size
+  claim pools.sum(pool => @pilot_checks(pool.size)) + result.sum() == @budget
+  claim every at, pool in pools {
+    @minimum_of(pool) <= @pilot_checks(pool.size) + result[at] <= pool.size
   }
 
+  minimums = @minimums(pools)
   var demands = List<Demand>()
-  for at, size in sizes {
-    pilot = @pilot_checks(size)
+  for at, pool in pools {
+    pilot = @pilot_checks(pool.size)
     demands.push(Demand {
-      least: min(size, @minimum_per_group) - pilot,
-      most: size - pilot,
-      weight: F64(size) * variabilities[at],
+      least: minimums[at] - pilot,
+      most: pool.size - pilot,
+      weight: F64(pool.size) * variabilities[at],
     })
   }
 
-  allocate(@budget - sizes.sum(size => @pilot_checks(size)), demands)
+  allocate(@budget - pools.sum(pool => @pilot_checks(pool.size)), demands)
 }
 
 // Returns the standard deviation of a group's verdicts, over all the answers that they could be.

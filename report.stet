@@ -176,7 +176,7 @@ spec fn Sample.cedes_only_for_room(self, planned: Int) -> Bool {
 
 // Reports on a sampler that has the verdicts of both rounds of `plan`.
 pub fn summarize(plan: Plan, sampler: Sampler) -> Report {
-  proved require plan.fits(sampler.sizes())
+  proved require plan.fits(sampler.pools)
   claim result.draws == sampler.draws.values() and result.groups.size == sampler.pools.size
   claim every at, group in result.groups {
     group.key == sampler.pools[at].key and group.photos == sampler.pools[at].size
@@ -247,20 +247,20 @@ pub fn summarize_part(samples: [Sample], names: [Species]) -> PartReport {
 // Returns every group's sample. A part has to be chosen from these, since how many photos a pilot
 // stands for depends on the whole network's plan.
 pub fn samples_of(plan: Plan, sampler: Sampler) -> List<Sample> {
-  proved require plan.fits(sampler.sizes())
+  proved require plan.fits(sampler.pools)
   claim are_of_pools(result, sampler.pools) and have_verdicts_of(result, sampler.draws.values())
   claim every sample in result {
     sample.group.pilot_checks == sample.pilot.size
       and sample.group.follow_up_checks == sample.follow_up.size
   }
 
-  spec planned = plan.follow_up_checks(sampler.sizes(), List.filled(sampler.pools.size, 1.0))
+  spec planned = plan.follow_up_checks(sampler.pools, List.filled(sampler.pools.size, 1.0))
   claim every at, sample in result { sample.cedes_only_for_room(planned[at]) }
 
   (pilots, follow_ups) = (sampler.verdicts(:pilot), sampler.verdicts(:follow_up))
 
   // These are the follow-ups that there would be if all the pilots had looked alike.
-  by_size_alone = plan.follow_up_checks(sampler.sizes(), List.filled(sampler.pools.size, 1.0))
+  by_size_alone = plan.follow_up_checks(sampler.pools, List.filled(sampler.pools.size, 1.0))
 
   var samples = List<Sample>()
   for at, pool in sampler.pools {

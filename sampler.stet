@@ -203,9 +203,6 @@ pub fn Sampler.record(edit self, photo: PhotoId, verdict: Verdict) fails BadVerd
   draw.verdict = verdict
 }
 
-// Returns the number of photos in each group.
-pub fn Sampler.sizes(self) -> List<Size> { @pools.map(pool => pool.size) }
-
 pub spec fn answered_in(draws: [Draw], group: Int, round: Round) -> Int {
   draws.count(draw => draw.is_in(group, round) and draw.verdict is not none)
 }

@@ -26,6 +26,7 @@ fn run(arguments: &[String]) -> Result<(), Box<dyn Error>> {
         pilot_per_group: 4,
         minimum_per_group: 6,
         seed: 1,
+        check_in_full: Vec::new(),
     };
 
     let survey = finish_survey((0..photos).map(network::photo), &plan, network::verdict)?;

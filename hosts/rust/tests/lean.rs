@@ -45,6 +45,7 @@ impl Network {
                 pilot_per_group: pilot,
                 minimum_per_group: pilot + 1,
                 seed,
+                check_in_full: Vec::new(),
             });
             total += count.value;
             holding_truth += usize::from((count.low..=count.high).contains(&truth));

@@ -11,6 +11,7 @@ const PLAN: Plan = Plan {
     pilot_per_group: 4,
     minimum_per_group: 6,
     seed: 7,
+    check_in_full: Vec::new(),
 };
 
 fn finished() -> Survey {

@@ -23,6 +23,7 @@ fn a_million_checks_in_twenty_thousand_groups_take_seconds() {
         pilot_per_group: 2,
         minimum_per_group: 3,
         seed: 1,
+        check_in_full: Vec::new(),
     };
     let start = Instant::now();
     let mut survey = Survey::new(&catalog, &plan).unwrap();
@@ -58,6 +59,7 @@ fn splitting_a_thousand_sites_takes_no_longer_than_five_whole_reports() {
         pilot_per_group: 2,
         minimum_per_group: 4,
         seed: 1,
+        check_in_full: Vec::new(),
     };
     let verdict = |id| Verdict::Shows(species(id / 100 + u64::from(id % 7 == 0)));
     let survey = finish_survey(photos, &plan, verdict).unwrap();

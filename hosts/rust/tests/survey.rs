@@ -8,6 +8,7 @@ const PLAN: Plan = Plan {
     pilot_per_group: 4,
     minimum_per_group: 6,
     seed: 7,
+    check_in_full: Vec::new(),
 };
 
 fn photos() -> impl DoubleEndedIterator<Item = Photo> {
