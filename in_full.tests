@@ -1,12 +1,12 @@
 // Surveys whose plan lists labels to check in full.
 
-import ./catalog { Label }
+import ./catalog { Catalog, Label }
 import ./estimate { Estimate }
 import ./model { exactly }
 import ./network { Network, deer, empty, fox, lynx, plan_of, unreadable }
 import ./parts { Part }
 import ./photocheck { RecordMismatch, Survey }
-import ./plan { Plan }
+import ./plan { Plan, Refusal }
 import ./sampler { Draw, Round, Verdict }
 
 const wolf = Verdict.shows(:animal("wolf"))
@@ -110,6 +110,38 @@ test "the budget has to cover the listed photos and every other group's minimum"
   expect Survey.new(catalog, listing(lynxes, budget: each(77, 3092))) succeeds
   expect Survey.new(catalog, listing(lynxes, budget: 3093)) fails :budget_too_large(3092)
   expect Survey.new(catalog, listing([:no_animal])) fails :budget_too_small(2022)
+}
+
+test "a listed label that no photo has is refused, whatever the budget, and given back" {
+  catalog = with_rare_species().catalog
+  budget = each(0, 300, 3093)
+  expect Survey.new(catalog, listing([:animal("Lynx")], budget: budget)) fails :unknown_label(
+    :animal("Lynx")
+  )
+
+  // Volunteers would see foxes, but none was predicted.
+  plan = listing([:animal("wolf"), :animal("fox")], budget: budget)
+  expect Survey.new(catalog, plan) fails :unknown_label(:animal("fox"))
+  expect Survey.resume(catalog, plan, []) fails :unknown_label(:animal("fox"))
+}
+
+test "no animal is refused if it was never predicted" {
+  var network = Network {}
+  network.add("ridge", :animal("no animal"), [(300, empty)])
+  expect Survey.new(network.catalog, listing([:no_animal])) fails :unknown_label(:no_animal)
+  expect "{Refusal.unknown_label(:no_animal)}" == `no photo has the predicted label "no animal"`
+}
+
+test "of several unknown labels, the same one is given in any order" {
+  labels: List<Label> = [:animal("otter"), :animal("deer"), :animal("fox")]
+  expect Survey.new(
+    with_rare_species().catalog,
+    listing(each(labels, labels.reversed())),
+  ) fails :unknown_label(:animal("fox"))
+}
+
+test "having no photos is refused before any listed label" {
+  expect Survey.new(Catalog.new(), listing([:animal("lynx")])) fails :no_photos
 }
 
 test "a survey that's saved halfway through its follow-up resumes with the same list" (seed: u64) {

@@ -70,8 +70,8 @@ pub type Survey { plan: Plan, sampler: Sampler, stage: Stage }
     }
   }
 
-// Starts a survey, or refuses a budget that can't be spent exactly with every group getting its
-// minimum.
+// Starts a survey. It refuses a listed label that no photo has, and a budget that can't be spent
+// exactly with every group getting its minimum and every listed photo a check.
 export fn Survey.new(catalog: Catalog, plan: Plan) -> Survey fails Refusal {
   spec needed = catalog.photos_within(plan.minimum_per_group)
 

@@ -21,7 +21,7 @@ pub data Plan {
   check_in_full: List<Label> = [],
 } where 1 <= pilot_per_group < minimum_per_group
 
-// Why a budget was refused.
+// Why a survey wasn't started.
 pub type Refusal =
   | no_photos
   // It takes this many checks to give every group its minimum, which for a listed label is all of
@@ -29,6 +29,8 @@ pub type Refusal =
   | budget_too_small(needed: Size)
   // There are only this many photos, and none is requested twice.
   | budget_too_large(photos: Size)
+  // The plan lists this label to check in full, and no photo has it.
+  | unknown_label(Label)
 
 Refusal is Shown {
   fn text(self) -> Text {
@@ -36,6 +38,8 @@ Refusal is Shown {
       :no_photos => "there are no photos to check"
       :budget_too_small(needed) => "it takes {needed} checks to give every group its minimum"
       :budget_too_large(photos) => "the budget is more than the {photos} photos that there are"
+      :unknown_label(:animal(species)) => "no photo has the predicted label \"{species}\""
+      :unknown_label(:no_animal) => "no photo has the predicted label \"no animal\""
     }
   }
 }
@@ -68,8 +72,15 @@ pub fn Plan.check(self, pools: [Pool]) fails Refusal {
   claim succeeds == (pools.sum(pool => pool.size) > 0 and @fits(pools))
 
   photos = pools.sum(pool => pool.size)
-  needed = @minimums(pools).sum()
   if photos == 0 { fail :no_photos }
+
+  // A slip in a name would otherwise leave its photos unchecked. It's refused ahead of the budget,
+  // since mending it changes how many checks are needed.
+  predicted = Set.of(pools.map(pool => pool.key.predicted))
+  unknown = @check_in_full.filter(label => not predicted.has(label))
+  if unknown.min_by(label => label.order()) is some(label) { fail :unknown_label(label) }
+
+  needed = @minimums(pools).sum()
   if @budget < needed { fail :budget_too_small(needed) }
   if @budget > photos { fail :budget_too_large(photos) }
 }
