@@ -53,6 +53,24 @@ test "estimates are unbiased, and at least 95% of their intervals hold the truth
   expect_calibrated(reports.map(report => report.unreadable.corrected), 320.0)
 }
 
+test "estimates stay unbiased and their intervals hold the truth when a label is listed" {
+  // The listed photos take half of the budget, and a few lynx have other labels.
+  var network = twenty_sites()
+  for site in 0..10 {
+    network.add("{site}", :animal("lynx"), [(24, lynx), (12, deer), (3, empty), (1, unreadable)])
+  }
+
+  reports = List.filled_by(1000, seed => {
+    network.survey(plan_of(810, 2, 3, u64(seed), check_in_full: [:animal("lynx")]))
+  })
+
+  expect_calibrated(reports.map(report => known(report.accuracy)), 11_050.0 / 12_080.0)
+  expect_calibrated(reports.map(report => report.species["deer"].corrected), 4260.0)
+  expect_calibrated(reports.map(report => report.species["lynx"].corrected), 270.0)
+  expect_calibrated(reports.map(report => report.no_animal.corrected), 7550.0)
+  expect_calibrated(reports.map(report => report.unreadable.corrected), 330.0)
+}
+
 test "a common species' interval isn't much wider than its standard error calls for" {
   network = twenty_sites()
   count = network.survey(plan_of(2000, 10, 12, u64(each(0..10)))).species["deer"].corrected

@@ -26,8 +26,8 @@ fn with_rare_species() -> Network {
 
 fn is_labeled_lynx(photo: u64) -> Bool { 1000 <= photo < 1040 or 3040 <= photo < 3062 }
 
-fn listing(labels: [Label], seed: u64 = 1, budget: Size = 300) -> Plan {
-  plan_of(budget, 3, 5, seed, check_in_full: labels)
+fn listing(listed: [Label], seed: u64 = 1, budget: Size = 300) -> Plan {
+  plan_of(budget, 3, 5, seed, check_in_full: listed)
 }
 
 test "a listed label has its usual pilot, and the rest of its photos in the follow-up" (seed: u64) {
@@ -133,10 +133,10 @@ test "no animal is refused if it was never predicted" {
 }
 
 test "of several unknown labels, the same one is given in any order" {
-  labels: List<Label> = [:animal("otter"), :animal("deer"), :animal("fox")]
+  listed: List<Label> = [:animal("otter"), :animal("deer"), :animal("fox")]
   expect Survey.new(
     with_rare_species().catalog,
-    listing(each(labels, labels.reversed())),
+    listing(each(listed, listed.reversed())),
   ) fails :unknown_label(:animal("fox"))
 }
 
@@ -160,6 +160,72 @@ test "a survey that's saved halfway through its follow-up resumes with the same 
   var resumed = Survey.resume(network.catalog, plan, saved)
   for photo in follow_up[half..] { resumed.record(photo, network.truth[Int(photo)]) }
   expect resumed.report() == network.survey(plan)
+}
+
+const labels: List<Label> = [:no_animal, :animal("deer"), :animal("lynx")]
+
+// With so few choices, a label is usually predicted at several sites and in both lightings.
+type Pick = Int where 0 <= it <= 2
+data Batch { site: Pick, is_night: Bool, label: Pick, shown: Pick, more: Pick, blurred: Pick }
+type Batches = List<Batch> where 1 <= it.size <= 6
+type Picks = List<Pick> where it.size <= 4
+
+test "any list and budget are either refused, or get every listed photo a verdict" (
+  batches: Batches,
+  picks: Picks,
+  seed: u64,
+) {
+  var network = Network {}, predicted = List<Label>()
+  for Batch { site, is_night, label, shown, more, blurred } in batches {
+    verdicts = [(1 + 3 * more, Verdict.shows(labels[shown])), (more, fox), (blurred, unreadable)]
+    network.add("{site}", labels[label], verdicts, if is_night { "night" } else { "day" })
+    predicted.grow_to(network.truth.size, labels[label])
+  }
+
+  listed = picks.map(pick => labels[pick])
+  var needed = predicted.count(label => listed.has(label))
+  for key, photos in network.catalog.members {
+    if not listed.has(key.predicted) { needed += min(photos.size, 3) }
+  }
+
+  for budget in 0..=predicted.size + 1 {
+    plan = plan_of(budget, 2, 3, seed, listed)
+    if labels.first_where(label => listed.has(label) and not predicted.has(label)) is some(label) {
+      expect Survey.new(network.catalog, plan) fails :unknown_label(label)
+    } else if budget < needed {
+      expect Survey.new(network.catalog, plan) fails :budget_too_small(needed)
+    } else if budget > predicted.size {
+      expect Survey.new(network.catalog, plan) fails :budget_too_large(predicted.size)
+    } else {
+      report = network.survey(plan)
+      answered =
+        Set.of(report.draws.filter(draw => draw.verdict is not none).map(draw => draw.photo))
+      expect report.draws.size == budget and answered.size == budget
+      for photo, label in predicted { expect answered.has(u64(photo)) or not listed.has(label) }
+      for _, photos in network.catalog.members {
+        expect photos.count(photo => answered.has(photo)) >= min(photos.size, 3)
+      }
+    }
+  }
+}
+
+type Spare = Int where 0 <= it <= 485
+
+test "the other groups are sampled and weighted as if the listed photos weren't there" (
+  spare: Spare,
+  seed: u64,
+) {
+  // Their verdicts are all alike, so their follow-ups don't depend on the draw.
+  var others = Network {}
+  others.add("marsh", :no_animal, [(300, empty)])
+  others.add("pond", :animal("deer"), [(50, fox)])
+  others.add("ridge", :animal("deer"), [(150, deer)])
+  var network = copy others
+  network.add("wood", :animal("lynx"), [(120, lynx), (80, fox)])
+
+  groups = network.survey(listing([:animal("lynx")], seed, budget: 215 + spare)).groups
+  expect groups[..3] == others.survey(listing([], seed, budget: 15 + spare)).groups
+  expect groups[3].follow_up_checks == 197 and groups[3].pilot_covers == 3
 }
 
 fn figures(estimate: Estimate) -> List<F64> {
