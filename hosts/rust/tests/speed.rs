@@ -46,6 +46,33 @@ fn a_million_checks_in_twenty_thousand_groups_take_seconds() {
 }
 
 #[test]
+fn a_hundred_thousand_listed_labels_take_seconds() {
+    let species = |number: u64| animal(&format!("species {number}"));
+    let photos = (0..1_000_000).map(|id| Photo {
+        id,
+        site: "ridge".into(),
+        lighting: "day".into(),
+        predicted: species(id / 5),
+    });
+    let plan = Plan {
+        budget: 700_000,
+        pilot_per_group: 1,
+        minimum_per_group: 2,
+        seed: 1,
+        check_in_full: (0..100_000).map(species).collect(),
+    };
+
+    let start = Instant::now();
+    let survey = finish_survey(photos, &plan, |_| Verdict::Unreadable).unwrap();
+    let draws = survey.draws().unwrap();
+    let listed = draws.iter().filter(|draw| draw.photo < 500_000);
+    assert_eq!(listed.count(), 500_000);
+
+    let elapsed = start.elapsed();
+    assert!(elapsed < Duration::from_secs(30), "it took {elapsed:?}");
+}
+
+#[test]
 fn splitting_a_thousand_sites_takes_no_longer_than_five_whole_reports() {
     let species = |number: u64| animal(&format!("species {}", number % 10));
     let photos = (0..2_000_000).map(|id| Photo {

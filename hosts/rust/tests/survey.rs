@@ -63,6 +63,49 @@ fn a_refusal_names_the_smallest_budget_that_works() {
 }
 
 #[test]
+fn every_photo_labeled_lynx_among_five_million_is_checked_if_lynx_is_listed() {
+    let lynx = network::animal("lynx");
+    let plan = Plan {
+        budget: 28_000,
+        check_in_full: vec![lynx.clone()],
+        ..PLAN
+    };
+    let photos = (0..5_000_000).map(network::photo);
+    let report = run_survey(photos.clone(), &plan, network::verdict).unwrap();
+
+    let answered = report.draws.iter().filter(|draw| draw.verdict.is_some());
+    let answered: HashSet<u64> = answered.map(|draw| draw.photo).collect();
+    let listed: Vec<Photo> = photos.filter(|photo| photo.predicted == lynx).collect();
+    assert_eq!((answered.len(), listed.len()), (28_000, 22_963));
+    assert!(listed.iter().all(|photo| answered.contains(&photo.id)));
+}
+
+#[test]
+fn a_refusal_gives_the_listed_label_that_no_photo_has() {
+    let catalog = catalog_of(photos());
+    let start = |species| {
+        let check_in_full = vec![network::animal("lynx"), network::animal(species)];
+        Survey::new(
+            &catalog,
+            &Plan {
+                check_in_full,
+                ..PLAN
+            },
+        )
+    };
+
+    let Err(Error::Failed(refusal)) = start("Lynx") else {
+        panic!("names match exactly");
+    };
+    assert_eq!(refusal, Refusal::UnknownLabel(network::animal("Lynx")));
+    assert_eq!(
+        refusal.to_string(),
+        "no photo has the predicted label \"Lynx\""
+    );
+    assert!(matches!(start(" "), Err(Error::Call(e)) if e.kind == ErrorKind::InvalidArgument));
+}
+
+#[test]
 fn bad_arguments_are_rejected_and_cost_no_verdicts() {
     let catalog = catalog_of(photos());
     for pilot_per_group in [0, PLAN.minimum_per_group] {
