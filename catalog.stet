@@ -74,9 +74,18 @@ export fn Catalog.add(edit self, photo: Photo) fails DuplicatePhoto {
   @members.get_or_insert(key, []).push(photo.id)
 }
 
-// The number of photos, if no more than `limit` are counted in each group.
-pub spec fn Catalog.photos_within(self, limit: Int) -> Int {
-  @members.values().sum(photos => min(photos.size, limit))
+// True if some photo was given this label automatically.
+pub spec fn Catalog.predicts(self, label: Label) -> Bool {
+  @members.keys().any(key => key.predicted == label)
+}
+
+// The number of photos, if no more than `limit` are counted in each group whose label isn't exempt.
+pub spec fn Catalog.photos_within(self, limit: Int, exempt: [Label]) -> Int {
+  @members.entry_list().sum(group => counted(group.key, group.value.size, limit, exempt))
+}
+
+pub spec fn counted(key: GroupKey, photos: Int, limit: Int, exempt: [Label]) -> Int {
+  if exempt.has(key.predicted) { photos } else { min(photos, limit) }
 }
 
 // Lists the groups and their photos. Both are sorted, so that a seed draws the same photos whatever
@@ -87,8 +96,9 @@ pub fn Catalog.groups(self) -> List<PhotoGroup> {
   }
 
   claim result.sum(group => group.photos.size) == @ids.size
-  claim every limit: Size {
-    result.sum(group => min(group.photos.size, limit)) == @photos_within(limit)
+  claim every limit: Size, exempt: List<Label> {
+    result.sum(group => counted(group.key, group.photos.size, limit, exempt))
+      == @photos_within(limit, exempt)
   }
 
   // Each group is listed once, with its own photos.
@@ -105,8 +115,9 @@ pub fn Catalog.groups(self) -> List<PhotoGroup> {
       groups.sum(group => group.photos.count_of(id)) == if @ids.has(id) { 1 } else { 0 }
     }
 
-    invariant every limit: Size {
-      groups.sum(group => min(group.photos.size, limit)) == @photos_within(limit)
+    invariant every limit: Size, exempt: List<Label> {
+      groups.sum(group => counted(group.key, group.photos.size, limit, exempt))
+        == @photos_within(limit, exempt)
     }
 
     invariant groups.size == @members.size

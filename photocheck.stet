@@ -73,13 +73,23 @@ pub type Survey { plan: Plan, sampler: Sampler, stage: Stage }
 // Starts a survey. It refuses a listed label that no photo has, and a budget that can't be spent
 // exactly with every group getting its minimum and every listed photo a check.
 export fn Survey.new(catalog: Catalog, plan: Plan) -> Survey fails Refusal {
-  spec needed = catalog.photos_within(plan.minimum_per_group)
+  spec needed = catalog.photos_within(plan.minimum_per_group, exempt: plan.check_in_full)
+  spec knows_labels = every label in plan.check_in_full { catalog.predicts(label) }
 
-  claim succeeds == (catalog.ids.size > 0 and needed <= plan.budget <= catalog.ids.size)
+  claim succeeds
+    == (catalog.ids.size > 0 and knows_labels and needed <= plan.budget <= catalog.ids.size)
+  claim (fails :no_photos) == (catalog.ids.size == 0)
+  claim (fails :unknown_label(_)) == (catalog.ids.size > 0 and not knows_labels)
+  claim if fails :unknown_label(label) {
+    plan.check_in_full.has(label) and not catalog.predicts(label)
+  }
+
+  claim if fails :budget_too_small(least) { least == needed }
   claim if succeeds { result.plan == plan and result.stage is :not_started }
   claim if succeeds { identical(result.sampler.catalog, catalog) }
 
   sampler = Sampler.new(catalog, plan.seed)
+  prove sampler.pools.sum(pool => plan.minimum_of(pool)) == needed
   plan.check(sampler.pools)
   Survey { plan, sampler, stage: :not_started }
 }

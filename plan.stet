@@ -2,7 +2,7 @@
 
 import ./allocation { Demand, allocate }
 import ./catalog { Label }
-import ./sampler { Pool, Verdict }
+import ./sampler { Pool, Verdict, has_label }
 
 // The choices that a survey is made from. A group with fewer photos than the pilot or the minimum
 // asks for is checked in full.
@@ -69,7 +69,14 @@ pub spec fn Plan.fits(self, pools: [Pool]) -> Bool {
 }
 
 pub fn Plan.check(self, pools: [Pool]) fails Refusal {
-  claim succeeds == (pools.sum(pool => pool.size) > 0 and @fits(pools))
+  spec has_photos = pools.sum(pool => pool.size) > 0
+  spec knows_labels = every label in @check_in_full { has_label(pools, label) }
+
+  claim succeeds == (has_photos and knows_labels and @fits(pools))
+  claim (fails :no_photos) == not has_photos
+  claim (fails :unknown_label(_)) == (has_photos and not knows_labels)
+  claim if fails :unknown_label(label) { @check_in_full.has(label) and not has_label(pools, label) }
+  claim if fails :budget_too_small(least) { least == pools.sum(pool => @minimum_of(pool)) }
 
   photos = pools.sum(pool => pool.size)
   if photos == 0 { fail :no_photos }

@@ -1,7 +1,7 @@
 // Draws photos from their groups without replacement, and keeps the record of draws and verdicts.
 
 import random
-import ./catalog { Catalog, GroupKey, Label, PhotoId }
+import ./catalog { Catalog, GroupKey, Label, PhotoId, counted }
 
 // A volunteer's answer. An unreadable photo has no label, so it can't be mistaken for `no_animal`.
 pub type Verdict = shows(Label) | unreadable
@@ -36,6 +36,10 @@ BadVerdict is Shown {
 
 // What's left to draw from a group that has `size` photos in all.
 pub data Pool { key: GroupKey, size: Size, undrawn: List<PhotoId> }
+
+pub spec fn has_label(pools: [Pool], label: Label) -> Bool {
+  pools.any(pool => pool.key.predicted == label)
+}
 
 pub type Sampler {
   rng: random.Rng,
@@ -81,8 +85,10 @@ pub spec fn piloted(draws: Map<PhotoId, Draw>, group: Int) -> Int {
 pub fn Sampler.new(catalog: Catalog, seed: u64) -> Sampler {
   claim result.draws.size == 0 and identical(result.catalog, catalog)
   claim result.pools.sum(pool => pool.size) == catalog.ids.size
-  claim every limit: Size {
-    result.pools.sum(pool => min(pool.size, limit)) == catalog.photos_within(limit)
+  claim every label: Label { has_label(result.pools, label) == catalog.predicts(label) }
+  claim every limit: Size, exempt: List<Label> {
+    result.pools.sum(pool => counted(pool.key, pool.size, limit, exempt))
+      == catalog.photos_within(limit, exempt)
   }
 
   pools = catalog.groups().map(group => {
