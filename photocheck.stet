@@ -235,6 +235,17 @@ export fn Survey.report(self) -> Report fails Unfinished {
     }
   }
 
+  // **Every photo with a listed label has a verdict.**
+  claim if succeeds {
+    every key, photos in catalog.members {
+      if @plan.check_in_full.has(key.predicted) {
+        every photo in photos {
+          result.draws.any(draw => draw.photo == photo and draw.verdict is not none)
+        }
+      }
+    }
+  }
+
   // **Unreadable photos are counted separately.**
   claim if succeeds {
     result.unreadable.confirmed == result.draws.count(draw => draw.verdict == :unreadable)

@@ -57,6 +57,10 @@ pub type Sampler {
     0 < pool.size == @catalog.photos_in(pool.key).size
       and every id in pool.undrawn { @catalog.photos_in(pool.key).has(id) }
   }
+  // A photo leaves its pool only for the record.
+  claim every pool in @pools {
+    every id in @catalog.photos_in(pool.key) { pool.undrawn.has(id) or @draws.has(id) }
+  }
   claim every id, draw in @draws {
     draw.group < @pools.size and @catalog.photos_in(@pools[draw.group].key).has(id)
   }
