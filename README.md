@@ -3,8 +3,8 @@
 A library for Rust programs. It chooses which automatically labeled wildlife photos a volunteer
 should check, and estimates from the verdicts how often the labels are right. It returns corrected
 photo counts per species with approximate 95% intervals, and a record of every draw. It can also
-report on parts of the network, and compare them. Your program keeps the images and asks the
-volunteers.
+check every photo with a rare species' label, report on parts of the network, and compare them. Your
+program keeps the images and asks the volunteers.
 
 ## Try it
 
@@ -67,7 +67,13 @@ fn main() -> Result<(), Box<dyn std::error::Error>> {
         catalog.add(&Photo { id, site: "ridge".into(), lighting, predicted })?;
     }
 
-    let plan = Plan { budget: 300, pilot_per_group: 10, minimum_per_group: 20, seed: 2027 };
+    let plan = Plan {
+        budget: 300,
+        pilot_per_group: 10,
+        minimum_per_group: 20,
+        seed: 2027,
+        check_in_full: vec![],
+    };
     let mut survey = Survey::new(&catalog, &plan)?;
     while let Some(photos) = survey.next_round()? {
         for id in photos {
@@ -100,6 +106,35 @@ and keep the verdicts in it up to date. `Survey::resume(&catalog, &plan, &saved)
 The saved draws that have no verdict are the ones still to answer. Save a round all at once, and
 keep the plan and the photos as they were. A record with part of a round is refused. One that has
 lost its whole last round looks like an earlier save, so that round would be requested again.
+
+## Check every photo with a rare label
+
+Rare labels make small groups, which get the fewest checks. To have a person see every photo that's
+labeled lynx, at every site and in every lighting, list that label in the plan:
+
+```rust
+let plan = Plan {
+    budget: 2_000,
+    pilot_per_group: 10,
+    minimum_per_group: 20,
+    seed: 2027,
+    check_in_full: vec![Label::Animal("lynx".into())],
+};
+let mut survey = Survey::new(&catalog, &plan)?;
+```
+
+The pilot is the same as without the list, and the rest of those photos come in the follow-up. You
+may list several labels, including `Label::NoAnimal`, in any order.
+
+- **Listed photos come out of the budget.** With 300 labeled lynx, this plan leaves 1,700 checks for
+  the other groups, so raise the budget if you want their intervals as narrow as before. A listed
+  group's minimum is all of its photos, and `Refusal::BudgetTooSmall` gives the smallest budget that
+  covers every minimum.
+- **Only the predicted label counts.** The part labeled lynx is exact. But photos with other labels
+  may hide more lynx, so the whole report's lynx count still has an interval.
+- **Names match exactly.** If no photo has a listed label, such as "Lynx", the survey is refused
+  with `Refusal::UnknownLabel`, which gives the label.
+- **Resume with the same list.** For a survey that was saved before plans had one, that's `vec![]`.
 
 ## Parts of the network
 
@@ -151,7 +186,8 @@ A refusal leaves the survey usable, and gives one of these reasons:
 1. Photos are grouped by site, lighting and predicted species. "No animal" is a prediction too.
 2. The pilot draws the same number of photos at random from each group.
 3. The follow-up divides the rest of the budget in proportion to each group's size times the
-   variability of its pilot's verdicts, with no group below its minimum or above its size.
+   variability of its pilot's verdicts, with no group below its minimum or above its size. So a
+   group with a listed label gets all of its photos, and the others divide what's left.
 4. Each round's verdicts are scaled up to a share of the group that doesn't depend on them. Simply
    pooling the rounds would make the labels look better than they are.
 
@@ -170,7 +206,7 @@ a full check, where they become exact.
   out about 1% low. The worst that a search found was about 11% low, for a species with one photo
   in a group of nine, with 82% checked and a pilot of four. The intervals are widened to allow for
   the lean. In a report, only a group whose `pilot_covers` and `follow_up_checks` add up to its
-  `photos` can have ceded any.
+  `photos` can have ceded any, and one with a listed label never has.
 - **The intervals have little width to spare.** In simulations, as few as 95% of them held the
   truth, and a search may not have found the worst case.
 
@@ -178,8 +214,12 @@ a full check, where they become exact.
 
 - A survey never requests a photo twice, and each photo that it requests goes in the record. After
   a restart, that covers the draws that you gave to `resume`.
-- A budget is accepted exactly when there are photos, it covers every group's minimum, and it's no
-  more than the number of photos. A group smaller than the minimum needs only its own photos.
+- A plan is accepted exactly when there are photos, each listed label is on one of them, and the
+  budget covers every group's minimum and is no more than the number of photos. A group smaller than
+  the minimum needs only its own photos, and one with a listed label needs them all.
+- Having no photos is refused first, and a listed label that no photo has next. That refusal gives
+  such a label, and one for too small a budget gives the checks that the minimums need.
+- In a report, every photo with a listed label has a verdict.
 - Each photo is put in the group of its own site, lighting and predicted species. A report lists
   each of those groups once, with its true size, and each draw under its photo's own group.
 - A report has exactly the budget's number of draws. Each group had the plan's pilot, and at least
@@ -207,6 +247,10 @@ The proofs cover the calls that return. They don't rule out a panic, which would
 ## What's only tested, or checked at run time
 
 - Draws are evenly random, and the follow-up goes by size and variability.
+- A list leaves the pilot's photos as they were, and its order and repeats change nothing. The other
+  groups are sampled and weighted as if the listed photos and their checks weren't there. With
+  nothing listed, one survey's draws and figures are compared with those from before plans had a
+  list, and a record from then resumes.
 - The corrected counts add up to the number of photos, and are exact if every photo is checked.
   Every count and accuracy agrees with a plain model that works from the record.
 - While a photo is unchecked, a count's interval holds at least two whole numbers.
@@ -230,5 +274,5 @@ The proofs cover the calls that return. They don't rule out a panic, which would
 - `resume` checks on every call that the rebuilt survey has exactly the saved draws. That it accepts
   a good record is tested.
 - The Rust caller is tested, with several volunteers at once and at full size, by test/hosts.sh.
-  That also times a million checks in 20,000 groups, which take a few seconds, and a split of
-  1,000 sites, which has to take no longer than five whole reports.
+  That also times a million checks in 20,000 groups, which take a few seconds, a list of 100,000
+  labels, and a split of 1,000 sites, which has to take no longer than five whole reports.
