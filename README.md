@@ -212,37 +212,59 @@ a full check, where they become exact.
 
 ## What's proved
 
-- A survey never requests a photo twice, and each photo that it requests goes in the record. After
-  a restart, that covers the draws that you gave to `resume`.
-- A plan is accepted exactly when there are photos, each listed label is on one of them, and the
-  budget covers every group's minimum and is no more than the number of photos. A group smaller than
-  the minimum needs only its own photos, and one with a listed label needs them all.
-- Having no photos is refused first, and a listed label that no photo has next. That refusal gives
-  such a label, and one for too small a budget gives the checks that the minimums need.
-- In a report, every photo with a listed label has a verdict.
-- Each photo is put in the group of its own site, lighting and predicted species. A report lists
-  each of those groups once, with its true size, and each draw under its photo's own group.
-- A report has exactly the budget's number of draws. Each group had the plan's pilot, and at least
-  the minimum of its own photos were drawn, or all of them if it's smaller.
-- A requested photo takes its first verdict. Any other is refused, and changes nothing.
-- In each row of a report, `predicted` is the size of all the groups with that label, and
-  `confirmed` counts just the draws with that verdict. So an unreadable photo is never confirmed as
-  "no animal". A species has a row exactly when it was predicted or seen.
-- Each verdict is gathered under its own group and round. When a round's verdicts are tallied, an
-  unreadable photo counts toward no label, and makes none right or wrong. Which tallies go into each
-  estimate, and turning them into one, are only tested.
-- A pilot cedes photos only to make room for its follow-up's own, and never more than the checks by
-  which that follow-up exceeds the one planned by size alone. Working out that planned follow-up,
-  and how far the ceded photos move an estimate, are only tested.
-- A part has the whole report's rows. Its photos, checks, `predicted` and `confirmed` count just its
-  own groups and the draws from them, so here too an unreadable photo is never confirmed as
-  "no animal". However the network is divided into parts, those numbers add up to the whole's.
-- A split gives each name that has photos in the part, once, with the rows and those exact numbers
-  that asking for it alone would give. The names' order is only tested.
-- A part, a split and a comparison are refused exactly when a reason in the table above applies, and
-  as unfinished whenever the survey is. Which of the other reasons is given is only tested.
+The proofs are about which photos are requested, the record, and the exact numbers in a report.
+**No corrected count, accuracy, interval or comparison's figure is proved.** Those are tested, as
+the next section says.
 
-The proofs cover the calls that return. They don't rule out a panic, which would close the handle.
+Starting a survey:
+
+- A plan needs a pilot of at least 1, and a minimum that's larger than the pilot. It's then accepted
+  exactly when there are photos, each listed label is on one of them, and the budget covers every
+  group's minimum and is no more than the number of photos. A group smaller than the minimum needs
+  only its own photos, and one with a listed label needs them all.
+- Having no photos is refused first. Next comes a listed label that no photo has, and the refusal
+  gives that label. A refusal for too small a budget gives the checks that the minimums need.
+
+Checking photos:
+
+- A survey never requests a photo twice, and each photo that it requests goes in the record.
+- A requested photo takes its first verdict. Any other is refused, and changes nothing.
+
+The report:
+
+- It has exactly the budget's number of draws. Each group had the plan's pilot and at least its
+  minimum, or was checked in full if it's smaller.
+- Every photo with a listed label has a verdict.
+- Each photo is in the group of its own site, lighting and predicted species. The report lists each
+  group once, with its true size, and each draw under its photo's own group.
+- A species has a row exactly when it was predicted or seen. In each row, `predicted` counts the
+  photos with that label, and `confirmed` the draws with that verdict.
+- An unreadable photo is never confirmed as "no animal". Within one group's round of checks, it
+  counts toward no label, and makes none right or wrong. That this carries through to the corrected
+  counts and accuracies is only tested.
+- The cause of the lean described above is limited. A pilot cedes photos only to make room for the
+  follow-up's, and no more of them than the extra checks that the verdicts won for its group.
+  Working out those extra checks, and how far a count leans, are only tested.
+
+Parts, splits and comparisons:
+
+- A part has the whole report's rows. Its `photos`, `checks`, `predicted` and `confirmed` count just
+  its own photos and their draws. However the network is divided into parts, those numbers add up to
+  the whole's.
+- A split gives each name that has photos in the part, once, with the same rows and exact numbers as
+  asking for it alone. The names' order is only tested.
+- Each of the three is refused exactly when a reason in the table above applies, and as unfinished
+  whenever the survey is. Which of the other reasons is given is only tested.
+
+These limits apply to all of the rules:
+
+- **After a restart, they hold for the photos, plan and draws that you gave to `resume`,** which
+  can't always tell if those have changed. If you resume before the follow-up and leave a label off
+  the list, its photos aren't checked in full, and nothing warns you.
+- An invalid argument, such as a blank species or a minimum that isn't larger than the pilot, is
+  rejected before the call starts, and not with one of the refusals above.
+- The proofs cover the calls that return. They don't rule out a panic, after which that survey or
+  catalog can't be used.
 
 ## What's only tested, or checked at run time
 
