@@ -1,0 +1,150 @@
+//! Repeats surveys of many groups with many seeds, and compares their estimates with the truth.
+//! They're too large to repeat in Stet's own tests.
+
+use camera_traps::network::animal;
+use std::{ops::Range, thread};
+use stet_photocheck::{Catalog, Estimate, Part, Photo, Plan, Survey, Verdict};
+
+/// Sites named "000000" and up, whose photos are all labeled deer though some show a fox.
+struct Network {
+    catalog: Catalog,
+    is_fox: Vec<bool>,
+}
+
+impl Network {
+    /// Each entry is so many sites, each with so many photos of deer and then so many of foxes.
+    fn new(kinds: &[(usize, usize, usize)]) -> Network {
+        let (mut catalog, mut is_fox) = (Catalog::new().unwrap(), Vec::new());
+        let sites = kinds.iter().flat_map(|kind| vec![kind; kind.0]);
+        for (site, &(_, deer, foxes)) in sites.enumerate() {
+            for at in 0..deer + foxes {
+                let photo = Photo {
+                    id: is_fox.len() as u64,
+                    site: site_name(site),
+                    lighting: "day".into(),
+                    predicted: animal("deer"),
+                };
+                catalog.add(&photo).unwrap();
+                is_fox.push(at >= deer);
+            }
+        }
+
+        Network { catalog, is_fox }
+    }
+
+    fn finish(&self, plan: &Plan) -> Survey {
+        let mut survey = Survey::new(&self.catalog, plan).unwrap();
+        while let Some(requested) = survey.next_round().unwrap() {
+            for id in requested {
+                let is_fox = self.is_fox[id as usize];
+                let label = animal(if is_fox { "fox" } else { "deer" });
+                survey.record(id, &Verdict::Shows(label)).unwrap();
+            }
+        }
+
+        survey
+    }
+
+    /// Returns what `read` finds in the survey of each seed, in order.
+    fn repeat<T: Send>(&self, plan: Plan, seeds: u64, read: impl Fn(Survey) -> T + Sync) -> Vec<T> {
+        let run = |seed| {
+            read(self.finish(&Plan {
+                seed,
+                ..plan.clone()
+            }))
+        };
+        let run_quarter = |quarter: u64| -> Vec<T> {
+            let (first, end) = (seeds * quarter / 4, seeds * (quarter + 1) / 4);
+            (first..end).map(run).collect()
+        };
+        thread::scope(|scope| {
+            let quarters = [0, 1, 2, 3].map(|quarter| scope.spawn(move || run_quarter(quarter)));
+            let found = quarters.map(|quarter| quarter.join().unwrap());
+            found.into_iter().flatten().collect()
+        })
+    }
+}
+
+fn site_name(site: usize) -> String {
+    format!("{site:06}")
+}
+
+fn sites(range: Range<usize>) -> Part {
+    Part {
+        sites: Some(range.map(site_name).collect()),
+        ..Part::default()
+    }
+}
+
+fn plan_of(budget: usize, pilot: usize) -> Plan {
+    Plan {
+        budget,
+        pilot_per_group: pilot,
+        minimum_per_group: pilot + 1,
+        seed: 0,
+        check_in_full: Vec::new(),
+    }
+}
+
+fn foxes_in(survey: &Survey, part: &Part) -> Estimate {
+    survey.report_on(part).unwrap().species["fox"].corrected
+}
+
+/// At least 95% of the intervals hold the truth, and the standard error is about the real error.
+#[track_caller]
+fn assert_calibrated(estimates: impl IntoIterator<Item = Estimate>, truth: f64) {
+    let (mut runs, mut holding, mut reported, mut real) = (0, 0, 0.0, 0.0);
+    for estimate in estimates {
+        runs += 1;
+        holding += usize::from((estimate.low..=estimate.high).contains(&truth));
+        reported += estimate.standard_error.powi(2);
+        real += (estimate.value - truth).powi(2);
+    }
+
+    let ratio = (reported / real).sqrt();
+    assert!(
+        100 * holding >= 95 * runs && (0.95..=1.3).contains(&ratio),
+        "{holding} of {runs} held {truth}, with a standard error of {ratio:.2} times the real error"
+    );
+}
+
+/// With a pilot of 5, a group gets a second check in the follow-up only if its pilot found the fox.
+#[test]
+fn five_hundred_small_groups_give_true_intervals_and_standard_errors() {
+    let network = Network::new(&[(500, 6, 1)]);
+    let (first, second) = (sites(0..250), sites(250..500));
+    for pilot_per_group in [5, 4] {
+        let plan = Plan {
+            pilot_per_group,
+            ..plan_of(3350, 5)
+        };
+        let runs = network.repeat(plan, 2000, |survey| {
+            let whole = survey.report().unwrap();
+            let difference = survey.compare(&first, 1, &second, 1, &animal("fox"));
+            [
+                whole.species["fox"].corrected,
+                whole.accuracy.unwrap(),
+                foxes_in(&survey, &first),
+                difference.unwrap(),
+            ]
+        });
+
+        for (at, truth) in [500.0, 6.0 / 7.0, 250.0, 0.0].into_iter().enumerate() {
+            assert_calibrated(runs.iter().map(|run| run[at]), truth);
+        }
+        if pilot_per_group == 5 {
+            assert_eq!(runs[3][0].value, 484.0);
+        }
+    }
+}
+
+#[test]
+fn a_few_checks_in_each_of_many_large_groups_give_true_intervals_and_standard_errors() {
+    let network = Network::new(&[(1500, 850, 150)]);
+    let counts = network.repeat(plan_of(5000, 2), 2000, |survey| {
+        foxes_in(&survey, &Part::default())
+    });
+
+    assert_eq!(counts[3].value, 217_510.0);
+    assert_calibrated(counts, 225_000.0);
+}
