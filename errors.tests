@@ -5,6 +5,7 @@
 // its figures are those of a survey of very many such groups, with no luck in them.
 
 import ./catalog { GroupKey }
+import ./estimate { peers_of }
 import ./network { deer, empty, fox, unreadable }
 import ./plan { variability }
 import ./report { GroupReport, PartReport, Sample, summarize_part }
@@ -53,7 +54,8 @@ fn Design.sample(self, order: [Verdict], due: Size) -> Sample {
     pilot_covers: min(due, order.size - checks),
   }
 
-  Sample { group, pilot, follow_up: rest[..checks], ceded: due - group.pilot_covers }
+  (follow_up, ceded) = (rest[..checks], due - group.pilot_covers)
+  Sample { group, pilot, follow_up, ceded, peers: peers_of(pilot, follow_up) }
 }
 
 fn total_of(photos: [Verdict], score: fn(Verdict) -> F64) -> F64 {

@@ -20,12 +20,39 @@ pub data Estimate {
 // a share is taken of. Checks that are neither are `left_out`.
 pub data Tally { hits: Size, misses: Size, left_out: Size = 0 }
 
+const no_checks = Tally { hits: 0, misses: 0 }
+
+// The pilot's checks that a follow-up of just one check is compared with: those with another
+// verdict that's commoner than its own in both rounds together, or as common.
+pub data Peers<T> { commoner: T, as_common: T }
+
+pub fn peers_of<T: Key + Copy + Owned>(pilot: [T], follow_up: [T]) -> Peers<List<T>> {
+  var peers = Peers { commoner: List<T>(), as_common: List<T>() }
+  [lone] = follow_up else return peers
+
+  others = pilot.filter(verdict => verdict != lone)
+  own = 1 + pilot.size - others.size
+  for _, alike in others.group_by(verdict => verdict) {
+    if alike.size > own { peers.commoner.extend(alike) }
+    if alike.size == own { peers.as_common.extend(alike) }
+  }
+
+  peers
+}
+
 // Both rounds in a group of `size` photos. The pilot stands for `pilot_covers` of them, and the
 // follow-up for the rest. Each round stands for at least its own photos, and only a group that the
 // pilot checked in full has no follow-up.
 //
 // `ceded` is how many more photos the pilot would stand for, if the follow-up had left room.
-pub data Stratum { size: Size, pilot_covers: Size, pilot: Tally, follow_up: Tally, ceded: Size = 0 }
+pub data Stratum {
+  size: Size,
+  pilot_covers: Size,
+  pilot: Tally,
+  follow_up: Tally,
+  ceded: Size = 0,
+  peers: Peers<Tally> = Peers { commoner: no_checks, as_common: no_checks },
+}
   where 1 <= pilot.checks() <= pilot_covers <= size - follow_up.checks()
     and (follow_up.checks() >= 1 or pilot.checks() == size)
     and ceded <= follow_up.checks()
@@ -224,12 +251,13 @@ fn Stratum.variance(self, share: F64) -> F64 {
   pilot_factor = F64(@size) * (F64(@pilot_covers) - pilot).powi(2) / (rest * pilot)
   follow_up_factor =
     F64(@size - @pilot_covers).powi(2) * (1.0 / F64(@follow_up.checks()) - 1.0 / rest)
-  pilot_factor * @spread_in(@pilot, share) + follow_up_factor * @spread_in(@follow_up, share)
+  pilot_factor * @pilot_spread(share) + follow_up_factor * @follow_up_spread(share)
 }
 
-// A round with one check has no spread of its own, so it uses that of both rounds.
-fn Stratum.spread_in(self, round: Tally, share: F64) -> F64 {
-  if round.checks() >= 2 { return round.spread(share) }
+// A pilot of one check has no spread of its own, so it uses that of both rounds. That's fair, since
+// one verdict has no say in the follow-up's size.
+fn Stratum.pilot_spread(self, share: F64) -> F64 {
+  if @pilot.checks() >= 2 { return @pilot.spread(share) }
 
   both = Tally {
     hits: @pilot.hits + @follow_up.hits,
@@ -238,6 +266,25 @@ fn Stratum.spread_in(self, round: Tally, share: F64) -> F64 {
   }
 
   both.spread(share)
+}
+
+// A follow-up of one check mustn't use the spread of both rounds. It's often that small just
+// because the pilot agreed, and then the pilot shows too little of how the other photos differ.
+//
+// A spread is half the mean squared difference between two checks, so the lone check is paired with
+// each of the pilot's. The two could as well have been drawn the other way round. Of those two
+// draws, the pair counts in full in the one whose pilot agrees more, since that's the one that gets
+// the smaller follow-up. On average this is exact if the pilot had no say, and otherwise errs high.
+fn Stratum.follow_up_spread(self, share: F64) -> F64 {
+  if @follow_up.checks() >= 2 { return @follow_up.spread(share) }
+
+  (lone, rest) = (@follow_up.mean(share), F64(@size - @pilot.checks()))
+
+  // A left-out score lies between a hit's and a miss's, so pairs with it understate their spread.
+  for_left_out = F64(@peers.commoner.left_out) * lone.powi(2) / (rest - 1.0)
+  pairs =
+    @peers.commoner.squares_from(lone, share) + @peers.as_common.squares_from(lone, share) / 2.0
+  (pairs + for_left_out) / F64(@pilot.checks())
 }
 
 // Returns the sample variance of scores that are 1 - share for a hit, -share for a miss, and 0 for
@@ -251,6 +298,13 @@ fn Tally.spread(self, share: F64) -> F64 {
 // Returns the mean of those scores.
 fn Tally.mean(self, share: F64) -> F64 {
   (F64(@hits) * (1.0 - share) - F64(@misses) * share) / F64(@checks())
+}
+
+// Returns the sum of their squared differences from `score`.
+fn Tally.squares_from(self, score: F64, share: F64) -> F64 {
+  F64(@hits) * (1.0 - share - score).powi(2)
+    + F64(@misses) * (share + score).powi(2)
+    + F64(@left_out) * score.powi(2)
 }
 
 fn Tally.checks(self) -> Int { @hits + @misses + @left_out }

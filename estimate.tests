@@ -165,6 +165,22 @@ test "over all possible samples, a count and its variance are right on average" 
   expect is_near(mean, F64(hits)) and is_near(mean_variance, true_variance)
 }
 
+// Fills in the peers of a group that has only two verdicts, a hit and a miss.
+fn with_peers(stratum: Stratum) -> Stratum {
+  if stratum.follow_up.checks() != 1 { return stratum }
+
+  pilot = List.filled(stratum.pilot.hits, true) + List.filled(stratum.pilot.misses, false)
+  Peers { commoner, as_common } = peers_of(pilot, [stratum.follow_up.hits == 1])
+  Stratum {
+    ..stratum,
+    peers: Peers { commoner: tally_of(commoner), as_common: tally_of(as_common) },
+  }
+}
+
+fn tally_of(are_hits: [Bool]) -> Tally {
+  tally(are_hits.count(is_hit => is_hit), are_hits.count(is_hit => not is_hit))
+}
+
 type GroupSize = Int where 8 <= it <= 400
 type Small = Int where 1 <= it <= 50
 
@@ -185,10 +201,9 @@ test "over all possible samples, at least 95% of intervals hold the truth" (
       for later in max(later_checks - (rest - left), 0)..=min(left, later_checks) {
         chance =
           chance_of(in_pilot, checks, hits, size) * chance_of(later, later_checks, left, rest)
-        pilot = tally(in_pilot, checks - in_pilot)
-        strata = [
-          Stratum { size, pilot_covers, pilot, follow_up: tally(later, later_checks - later) },
-        ]
+        (pilot, follow_up) =
+          (tally(in_pilot, checks - in_pilot), tally(later, later_checks - later))
+        strata = [with_peers(Stratum { size, pilot_covers, pilot, follow_up })]
         (count, share) = (estimate_count(strata), share_of(strata))
         if count.low <= F64(hits) <= count.high { holding_count += chance }
         if share.low <= F64(hits) / F64(size) <= share.high { holding_share += chance }
@@ -337,7 +352,7 @@ fn possible_samples(
     for later in max(later_checks - (rest - left), 0)..=min(left, later_checks) {
       chance = chance_of(in_pilot, checks, hits, size) * chance_of(later, later_checks, left, rest)
       (pilot, follow_up) = (tally(in_pilot, checks - in_pilot), tally(later, later_checks - later))
-      samples.push((chance, Stratum { size, pilot_covers, pilot, follow_up }))
+      samples.push((chance, with_peers(Stratum { size, pilot_covers, pilot, follow_up })))
     }
   }
 

@@ -1,7 +1,7 @@
 // Turns a finished survey's verdicts into corrected counts and the labels' accuracy.
 
 import ./catalog { GroupKey, Label, Species }
-import ./estimate { Estimate, Stratum, Tally, estimate_count, estimate_share }
+import ./estimate { Estimate, Peers, Stratum, Tally, estimate_count, estimate_share, peers_of }
 import ./plan { Plan }
 import ./sampler { Draw, Pool, Sampler, Verdict, answered_in, are_verdicts_in }
 
@@ -65,7 +65,13 @@ pub data GroupReport {
 }
 
 // A group, its verdicts, and the photos that its pilot ceded to its follow-up.
-pub data Sample { group: GroupReport, pilot: List<Verdict>, follow_up: List<Verdict>, ceded: Size }
+pub data Sample {
+  group: GroupReport,
+  pilot: List<Verdict>,
+  follow_up: List<Verdict>,
+  ceded: Size,
+  peers: Peers<List<Verdict>>,
+}
 
 pub spec fn Sample.checks(self) -> Int { @pilot.size + @follow_up.size }
 
@@ -274,7 +280,7 @@ pub fn samples_of(plan: Plan, sampler: Sampler) -> List<Sample> {
       pilot_covers,
     }
 
-    samples.push(Sample { group, pilot, follow_up, ceded })
+    samples.push(Sample { group, pilot, follow_up, ceded, peers: peers_of(pilot, follow_up) })
   }
 
   samples
@@ -382,6 +388,7 @@ fn Sample.stratum(self, tally: fn([Verdict]) -> Tally) -> Stratum {
     pilot: tally(@pilot),
     follow_up: tally(@follow_up),
     ceded: @ceded,
+    peers: Peers { commoner: tally(@peers.commoner), as_common: tally(@peers.as_common) },
   }
 }
 
