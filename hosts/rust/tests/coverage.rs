@@ -93,6 +93,12 @@ fn foxes_in(survey: &Survey, part: &Part) -> Estimate {
 /// At least 95% of the intervals hold the truth, and the standard error is about the real error.
 #[track_caller]
 fn assert_calibrated(estimates: impl IntoIterator<Item = Estimate>, truth: f64) {
+    assert_calibrated_up_to(1.3, estimates, truth);
+}
+
+/// The same, where the standard error may be up to `most` times the real error.
+#[track_caller]
+fn assert_calibrated_up_to(most: f64, estimates: impl IntoIterator<Item = Estimate>, truth: f64) {
     let (mut runs, mut holding, mut reported, mut real) = (0, 0, 0.0, 0.0);
     for estimate in estimates {
         runs += 1;
@@ -103,7 +109,7 @@ fn assert_calibrated(estimates: impl IntoIterator<Item = Estimate>, truth: f64) 
 
     let ratio = (reported / real).sqrt();
     assert!(
-        100 * holding >= 95 * runs && (0.95..=1.3).contains(&ratio),
+        100 * holding >= 95 * runs && (0.95..=most).contains(&ratio),
         "{holding} of {runs} held {truth}, with a standard error of {ratio:.2} times the real error"
     );
 }
@@ -147,4 +153,37 @@ fn a_few_checks_in_each_of_many_large_groups_give_true_intervals_and_standard_er
 
     assert_eq!(counts[3].value, 217_510.0);
     assert_calibrated(counts, 225_000.0);
+}
+
+/// Nearly every mixed group is checked in full, and its pilot cedes photos to make room.
+#[test]
+fn many_pilots_that_cede_photos_still_give_true_intervals() {
+    let network = Network::new(&[(300, 57, 0), (300, 37, 43)]);
+    let counts = network.repeat(plan_of(35_400, 20), 400, |survey| {
+        foxes_in(&survey, &Part::default())
+    });
+
+    // One survey can't tell a real lean from one that's only luck, so it has to allow for both.
+    assert_calibrated_up_to(1.6, counts, 12_900.0);
+}
+
+/// These foxes lean by a ninth, which is three times the luck of the draw. The two halves that have
+/// them lean alike, so their difference doesn't.
+#[test]
+fn a_standard_error_is_about_the_real_error_where_counts_lean() {
+    let network = Network::new(&[(800, 9, 0), (200, 8, 1)]);
+    let (first, second) = (sites(800..900), sites(900..1000));
+    let runs = network.repeat(plan_of(7400, 4), 2000, |survey| {
+        let whole = survey.report().unwrap();
+        let difference = survey.compare(&first, 1, &second, 1, &animal("fox"));
+        [
+            whole.species["fox"].corrected,
+            whole.accuracy.unwrap(),
+            difference.unwrap(),
+        ]
+    });
+
+    for (at, truth) in [200.0, 8800.0 / 9000.0, 0.0].into_iter().enumerate() {
+        assert_calibrated(runs.iter().map(|run| run[at]), truth);
+    }
 }
