@@ -64,18 +64,28 @@ fn total_of(photos: [Verdict], score: fn(Verdict) -> F64) -> F64 {
   total
 }
 
+// Returns what a sample makes of its group's total score, if its pilot stands for `covers` photos.
+fn scaled_up(sample: Sample, covers: Int, score: fn(Verdict) -> F64) -> F64 {
+  Sample { group, pilot, follow_up, .. } = sample
+  F64(covers) * total_of(pilot, score) / F64(pilot.size)
+    + F64(group.photos - covers) * total_of(follow_up, score) / F64(follow_up.size)
+}
+
+// Returns the mean and the variance of a sum, which has as many terms as there are possible ones.
+fn moments_of_sum(possible: [F64]) -> (F64, F64) {
+  var mean = 0.0, variance = 0.0
+  for term in possible { mean += term }
+  for term in possible { variance += (term - mean / F64(possible.size)).powi(2) }
+  (mean, variance)
+}
+
 // Returns the root mean square error of the total score of as many groups as there are samples.
 fn real_error(samples: [Sample], photos: [Verdict], score: fn(Verdict) -> F64) -> F64 {
-  var bias = 0.0, squares = 0.0
-  for Sample { group, pilot, follow_up, .. } in samples {
-    error = F64(group.pilot_covers) * total_of(pilot, score) / F64(pilot.size)
-      + F64(group.photos - group.pilot_covers) * total_of(follow_up, score) / F64(follow_up.size)
-      - total_of(photos, score)
-    bias += error
-    squares += error * error
-  }
+  (bias, variance) = moments_of_sum(samples.map(sample => {
+    scaled_up(sample, sample.group.pilot_covers, score) - total_of(photos, score)
+  }))
 
-  (squares + bias * bias * (1.0 - 1.0 / F64(samples.size))).sqrt()
+  variance.sqrt().hypot(bias)
 }
 
 fn is_fox(verdict: Verdict) -> F64 {
@@ -106,6 +116,29 @@ test "a standard error is never below the real error, however the pilot sizes th
       accuracy = report.accuracy else continue
       real = real_error(samples, photos, verdict => accuracy_score(verdict, accuracy.value))
       expect accuracy.standard_error * readable - real > -1e-6
+    }
+  }
+}
+
+test "standard errors and intervals allow for the real error, whatever the pilots cede" {
+  size = each(4..=6)
+  pilot = each(1..size - 2)
+  for orders in groups_of(size) {
+    photos = orders[0]
+    for design in designs_for(orders, pilot) {
+      for due in size - design.more + 1..=size - design.fewer {
+        samples = orders.map(order => design.sample(order, due))
+        report = summarize_part(samples, ["fox"])
+        (count, seen) = (report.species["fox"].corrected, report.species["fox"].confirmed)
+        truth = F64(orders.size) * total_of(photos, is_fox)
+        expect count.standard_error >= 0.95 * real_error(samples, photos, is_fox)
+
+        // An interval is stretched to the estimate that has no lean, and so shares its luck.
+        (_, variance) = moments_of_sum(samples.map(sample => scaled_up(sample, due, is_fox)))
+        luck = 1.96 * variance.sqrt()
+        expect count.low <= max(truth - luck, F64(seen))
+        expect count.high >= min(truth + luck, F64(seen + report.photos - report.checks))
+      }
     }
   }
 }
