@@ -8,8 +8,8 @@
 // An estimate and its uncertainty.
 pub data Estimate {
   value: F64,
-  // This is 0 if the checks in each group all agreed, so go by `low` and `high`, which allow for
-  // what the sample may have missed.
+  // The typical size of the error, including any lean. This is 0 if the checks in each group all
+  // agreed, so go by `low` and `high`, which allow for what the sample may have missed.
   standard_error: F64,
   // The ends of an approximate 95% interval.
   low: F64,
@@ -63,11 +63,11 @@ const z = 1.96
 // Estimates how many of all the photos are hits.
 pub fn estimate_count(strata: [Stratum]) -> Estimate {
   totals = add_up(strata)
-  variance = variance_of(strata, 0.0)
-  (below, above) = totals.reach(variance, lean_of(strata, 0.0))
+  errors = errors_of(strata, 0.0)
+  (below, above) = totals.reach(errors)
   Estimate {
     value: totals.hits,
-    standard_error: variance.sqrt(),
+    standard_error: errors.standard_error(),
     low: max(totals.hits - below.total(), totals.seen_hits),
     high: min(totals.hits + above.total(), totals.seen_hits + totals.unchecked),
   }
@@ -80,14 +80,14 @@ pub fn estimate_share(strata: [Stratum]) -> Estimate? {
   if whole == 0.0 { return none }
 
   value = totals.hits / whole
-  variance = variance_of(strata, value)
-  (below, above) = totals.reach(variance, lean_of(strata, value))
+  errors = errors_of(strata, value)
+  (below, above) = totals.reach(errors)
   largest_whole = totals.seen_hits + totals.seen_misses + totals.unchecked
   least = totals.seen_hits / largest_whole
   most = (totals.seen_hits + totals.unchecked) / largest_whole
   Estimate {
     value,
-    standard_error: variance.sqrt() / whole,
+    standard_error: errors.standard_error() / whole,
     low: max((totals.hits - below.total()) / whole, least),
     high: min((totals.hits + above.total()) / whole, most),
   }
@@ -96,7 +96,9 @@ pub fn estimate_share(strata: [Stratum]) -> Estimate? {
 // A count per unit of effort, to be compared with another.
 pub type Rate {
   value: F64,
-  standard_error: F64,
+  // The two parts of its standard error. They're kept apart because two rates' leans can cancel.
+  deviation: F64,
+  lean: F64,
   // What it would be if none of the unchecked photos were hits, and if they all were.
   least: F64,
   most: F64,
@@ -108,12 +110,13 @@ pub fn estimate_rate(strata: [Stratum], effort: u64) -> Rate {
   require effort > 0
 
   totals = add_up(strata)
-  variance = variance_of(strata, 0.0)
-  (below, above) = totals.reach(variance, lean_of(strata, 0.0))
+  errors = errors_of(strata, 0.0)
+  (below, above) = totals.reach(errors)
   (least, most, units) = (totals.seen_hits, totals.seen_hits + totals.unchecked, F64(effort))
   Rate {
     value: totals.hits / units,
-    standard_error: variance.sqrt() / units,
+    deviation: errors.variance.sqrt() / units,
+    lean: errors.lean / units,
     least: least / units,
     most: most / units,
     below: below.within(totals.hits - least).per(units),
@@ -134,7 +137,8 @@ pub fn estimate_difference(first: Rate, second: Rate) -> Estimate {
     high = high.nextafter(F64.infinity())
   }
 
-  Estimate { value, standard_error: first.standard_error.hypot(second.standard_error), low, high }
+  standard_error = first.deviation.hypot(second.deviation).hypot(first.lean - second.lean)
+  Estimate { value, standard_error, low, high }
 }
 
 // Two draws are seldom both unlucky, so their margins add as squares, as in Newcombe's interval.
@@ -168,7 +172,8 @@ fn Reach.per(self, units: F64) -> Reach {
 }
 
 // Returns how far an interval reaches below its estimate and above it, in photos.
-fn Totals.reach(self, variance: F64, lean: F64) -> (Reach, Reach) {
+fn Totals.reach(self, errors: Errors) -> (Reach, Reach) {
+  Errors { variance, lean } = errors
   below = Reach { margin: margin(variance, @step_down), lean: max(lean, 0.0) }
   above = Reach { margin: margin(variance, @step_up), lean: max(-lean, 0.0) }
   (below, above)
@@ -222,35 +227,49 @@ fn Totals.add(edit self, tally: Tally, covered: Size) {
   if tally.hits <= tally.misses { @step_up = max(@step_up, unchecked / checks) }
 }
 
-// Returns how much higher the estimate of hits - share × (hits + misses) is than it would be if no
-// pilot had ceded any photos. That other estimate has no bias, so on average this is the bias.
-fn lean_of(strata: [Stratum], share: F64) -> F64 {
-  var lean = 0.0
-  for stratum in strata {
-    if stratum.ceded == 0 { continue }
-    lean += F64(stratum.ceded) * (stratum.follow_up.mean(share) - stratum.pilot.mean(share))
-  }
-
-  lean
+// How far off an estimate of hits - share × (hits + misses) may be. If no pilot had ceded any
+// photos it would have no bias, so its error is that other estimate's luck, plus its lean from
+// there.
+data Errors {
+  // The variance of that other estimate. The ceded one's own is no guide, since it's the pilots
+  // that disagree that cede, and so count for less.
+  variance: F64 = 0.0,
+  // How much higher the estimate is than that other one. On average this is the bias.
+  lean: F64 = 0.0,
 }
 
-// Returns the variance of the estimate of hits - share × (hits + misses).
-fn variance_of(strata: [Stratum], share: F64) -> F64 {
-  var variance = 0.0
-  for stratum in strata { variance += stratum.variance(share) }
-  variance
+fn Errors.standard_error(self) -> F64 { @variance.sqrt().hypot(@lean) }
+
+fn errors_of(strata: [Stratum], share: F64) -> Errors {
+  var errors = Errors {}
+
+  // With every photo checked, the lean cancels the luck exactly.
+  if strata.all(stratum => stratum.is_checked_in_full()) { return errors }
+
+  for stratum in strata {
+    errors.variance += stratum.variance(share)
+    errors.lean += stratum.lean(share)
+  }
+
+  errors
+}
+
+fn Stratum.is_checked_in_full(self) -> Bool { @pilot.checks() + @follow_up.checks() == @size }
+
+fn Stratum.lean(self, share: F64) -> F64 {
+  if @ceded == 0 { return 0.0 }
+  F64(@ceded) * (@follow_up.mean(share) - @pilot.mean(share))
 }
 
 // The first term comes from which photos were in the pilot, and the second from which of the rest
-// were in the follow-up. Both shrink to 0 as the group comes to be checked in full.
+// were in the follow-up. Both shrink to 0 as each round comes to be due just its own photos.
 fn Stratum.variance(self, share: F64) -> F64 {
-  if @pilot.checks() + @follow_up.checks() == @size { return 0.0 }
+  if @is_checked_in_full() and @ceded == 0 { return 0.0 }
 
-  pilot = F64(@pilot.checks())
+  (pilot, due) = (F64(@pilot.checks()), F64(@pilot_covers + @ceded))
   rest = F64(@size) - pilot
-  pilot_factor = F64(@size) * (F64(@pilot_covers) - pilot).powi(2) / (rest * pilot)
-  follow_up_factor =
-    F64(@size - @pilot_covers).powi(2) * (1.0 / F64(@follow_up.checks()) - 1.0 / rest)
+  pilot_factor = F64(@size) * (due - pilot).powi(2) / (rest * pilot)
+  follow_up_factor = (F64(@size) - due).powi(2) * (1.0 / F64(@follow_up.checks()) - 1.0 / rest)
   pilot_factor * @pilot_spread(share) + follow_up_factor * @follow_up_spread(share)
 }
 

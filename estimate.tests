@@ -225,7 +225,7 @@ test "over all possible samples, the lean is the bias, and is within the photos 
         chance_of(in_pilot, 3, hits, size) * chance_of(later, checks, hits - in_pilot, size - 3)
       (pilot, follow_up) = (tally(in_pilot, 3 - in_pilot), tally(later, checks - later))
       strata = [Stratum { size, pilot_covers: due - ceded, pilot, follow_up, ceded }]
-      lean = lean_of(strata, 0.0)
+      lean = strata[0].lean(0.0)
       expect lean.abs() <= F64(ceded)
       bias += chance * (estimate_count(strata).value - F64(hits))
       mean_lean += chance * lean
@@ -235,16 +235,36 @@ test "over all possible samples, the lean is the bias, and is within the photos 
   expect is_near(mean_lean, bias) and (bias.abs() < 1e-6) == (hits is 0 | 10 | 20)
 }
 
+// Returns a group whose pilot cedes 60 photos, and the same one as if it hadn't. Each comes with a
+// more thinly checked group, so that both have the same allowance for what was missed.
+fn with_and_without_ceding(
+  size: Size,
+  pilot: Tally,
+  follow_up: Tally,
+) -> (List<Stratum>, List<Stratum>) {
+  thin = evenly(tally(50, 50), tally(50, 50), weight: 20)
+  ceding = Stratum { size, pilot_covers: 100, pilot, follow_up, ceded: 60 }
+  ([thin, ceding], [thin, Stratum { ..ceding, pilot_covers: 160, ceded: 0 }])
+}
+
+fn Estimate.below(self) -> F64 { @value - @low }
+
+fn Estimate.above(self) -> F64 { @high - @value }
+
 test "a lean widens an interval only on the side where the truth is likely to be" {
   // Ceding 60 photos costs the pilot 30 hits and 15 misses, and gains the follow-up 12 and 36.
-  (pilot, follow_up) = (tally(10, 5, 5), tally(100, 300, 100))
-  plain = Stratum { size: 600, pilot_covers: 100, pilot, follow_up }
-  (count, share) = (estimate_count([plain, plain]), share_of([plain, plain]))
-  strata = [plain, Stratum { ..plain, ceded: 60 }]
+  (ceding, unceded) = with_and_without_ceding(660, tally(10, 5, 5), tally(100, 300, 100))
+  (count, unbiased) = (estimate_count(ceding), estimate_count(unceded))
+  expect is_near(count.below(), unbiased.below())
+    and is_near(count.above(), unbiased.above() + 18.0)
+  expect is_near(count.standard_error, unbiased.standard_error.hypot(18.0))
 
-  expect estimate_count(strata) == Estimate { ..count, high: count.high + 18.0 }
-  expect share_of(strata).low == share.low
-  expect is_near(share_of(strata).high - share.high, (18.0 + 3.0 * share.value) / 950.0)
+  // The estimated hits and misses come to 4,523.
+  share = share_of(ceding)
+  (lean, variance) = (18.0 + 3.0 * share.value, errors_of(unceded, share.value).variance)
+  expect is_near(share.below() * 4523.0, margin(variance, 19.0) + 1.0)
+  expect is_near((share.above() - share.below()) * 4523.0, lean)
+  expect is_near(share.standard_error * 4523.0, variance.sqrt().hypot(lean))
 }
 
 test "an interval holds its estimate, and is a point only if every photo was checked" {
@@ -305,22 +325,18 @@ test "a difference allows for what each side's checks missed" {
 
 test "a difference allows in full for each side's lean" {
   // Ceding 60 photos takes 18 hits off the count.
-  plain = Stratum {
-    size: 6000,
-    pilot_covers: 100,
-    pilot: tally(10, 10),
-    follow_up: tally(100, 400),
-  }
+  (leaning, plain) = with_and_without_ceding(6000, tally(10, 10), tally(100, 400))
+  (without, with_lean) = (difference_of(plain, 2, plain, 3), difference_of(leaning, 2, leaning, 3))
 
-  leaning = [Stratum { ..plain, ceded: 60 }]
-  (without, with_lean) =
-    (difference_of([plain], 2, [plain], 3), difference_of(leaning, 2, leaning, 3))
+  expect is_near(with_lean.above() - without.above(), 9.0)
+  expect is_near(with_lean.below() - without.below(), 6.0)
 
-  expect is_near(with_lean.high - without.high, 9.0) and is_near(without.low - with_lean.low, 6.0)
+  // In the standard error, leans to the same side cancel.
+  expect is_near(with_lean.standard_error, without.standard_error.hypot(9.0 - 6.0))
 }
 
 test "a difference from an exact count has the other's own interval" {
-  exact = [evenly(tally(2, 1), tally(4, 1), weight: 1)]
+  exact = [Stratum { ..evenly(tally(2, 1), tally(4, 1), weight: 1), ceded: each(0, 2) }]
   strata = [evenly(tally(each(0, 3), 7), tally(each(0, 20), 20))]
   (count, difference) = (estimate_count(strata), difference_of(strata, 1000, exact, 2))
 

@@ -125,10 +125,11 @@ test "where pilots cede photos, an interval also covers the estimate that has no
     unbiased = photos_behind(Report { ..report, groups }, draw => draw.verdict == verdict)
     count = report.species[name].corrected
 
-    // Past both estimates it reaches one photo, 1.96 standard errors, and a little more for what
-    // was missed.
-    expect 1.95 < (count.high - 1.0 - max(unbiased, count.value)) / count.standard_error < 2.2
-    expect 1.95 < (min(unbiased, count.value) - 1.0 - count.low) / count.standard_error < 2.2
+    // Past both estimates it reaches one photo, 1.96 standard errors without their lean, and a
+    // little more for what was missed.
+    deviation = (count.standard_error.powi(2) - (count.value - unbiased).powi(2)).sqrt()
+    expect 1.95 < (count.high - 1.0 - max(unbiased, count.value)) / deviation < 2.2
+    expect 1.95 < (min(unbiased, count.value) - 1.0 - count.low) / deviation < 2.2
   }
 }
 
