@@ -1,44 +1,51 @@
-//! Repeats surveys of many groups with many seeds, and compares their estimates with the truth.
+//! Repeats large surveys with many seeds, and compares their estimates with the truth.
 //! They're too large to repeat in Stet's own tests.
 
 use camera_traps::network::animal;
 use std::{ops::Range, thread};
 use stet_photocheck::{Catalog, Estimate, Part, Photo, Plan, Survey, Verdict};
 
-/// Sites named "000000" and up, whose photos are all labeled deer though some show a fox.
+/// A photo's id is the position of its verdict in `truth`.
 struct Network {
     catalog: Catalog,
-    is_fox: Vec<bool>,
+    truth: Vec<Verdict>,
 }
 
 impl Network {
-    /// Each entry is so many sites, each with so many photos of deer and then so many of foxes.
+    /// The photos are all labeled deer. Each entry is so many sites, named "000000" and up, each
+    /// with so many photos of deer and then so many of foxes.
     fn new(kinds: &[(usize, usize, usize)]) -> Network {
-        let (mut catalog, mut is_fox) = (Catalog::new().unwrap(), Vec::new());
+        let mut network = Network {
+            catalog: Catalog::new().unwrap(),
+            truth: Vec::new(),
+        };
         let sites = kinds.iter().flat_map(|kind| vec![kind; kind.0]);
         for (site, &(_, deer, foxes)) in sites.enumerate() {
-            for at in 0..deer + foxes {
-                let photo = Photo {
-                    id: is_fox.len() as u64,
-                    site: site_name(site),
-                    lighting: "day".into(),
-                    predicted: animal("deer"),
-                };
-                catalog.add(&photo).unwrap();
-                is_fox.push(at >= deer);
-            }
+            network.add(site, "deer", deer, shows("deer"));
+            network.add(site, "deer", foxes, shows("fox"));
         }
 
-        Network { catalog, is_fox }
+        network
+    }
+
+    fn add(&mut self, site: usize, predicted: &str, photos: usize, verdict: Verdict) {
+        for _ in 0..photos {
+            let photo = Photo {
+                id: self.truth.len() as u64,
+                site: site_name(site),
+                lighting: "day".into(),
+                predicted: animal(predicted),
+            };
+            self.catalog.add(&photo).unwrap();
+            self.truth.push(verdict.clone());
+        }
     }
 
     fn finish(&self, plan: &Plan) -> Survey {
         let mut survey = Survey::new(&self.catalog, plan).unwrap();
         while let Some(requested) = survey.next_round().unwrap() {
             for id in requested {
-                let is_fox = self.is_fox[id as usize];
-                let label = animal(if is_fox { "fox" } else { "deer" });
-                survey.record(id, &Verdict::Shows(label)).unwrap();
+                survey.record(id, &self.truth[id as usize]).unwrap();
             }
         }
 
@@ -63,6 +70,10 @@ impl Network {
             found.into_iter().flatten().collect()
         })
     }
+}
+
+fn shows(species: &str) -> Verdict {
+    Verdict::Shows(animal(species))
 }
 
 fn site_name(site: usize) -> String {
@@ -185,5 +196,26 @@ fn a_standard_error_is_about_the_real_error_where_counts_lean() {
 
     for (at, truth) in [200.0, 8800.0 / 9000.0, 0.0].into_iter().enumerate() {
         assert_calibrated(runs.iter().map(|run| run[at]), truth);
+    }
+}
+
+#[test]
+fn an_accuracy_beside_a_fogged_camera_has_a_true_interval() {
+    for (listed, readable, right) in [("lynx", "fox", 2000.0), ("fox", "deer", 130.0)] {
+        let mut network = Network::new(&[]);
+        network.add(0, "lynx", 2000, shows(listed));
+        network.add(0, "deer", 130, shows(readable));
+        network.add(0, "deer", 1870, Verdict::Unreadable);
+        let plan = Plan {
+            check_in_full: vec![animal("lynx")],
+            ..plan_of(2100, 50)
+        };
+        let shares = network.repeat(plan, 4000, |survey| {
+            survey.report().unwrap().accuracy.unwrap()
+        });
+
+        let widths: f64 = shares.iter().map(|share| share.high - share.low).sum();
+        assert!(widths / 4000.0 < 0.15, "{}", widths / 4000.0);
+        assert_calibrated(shares, right / 2130.0);
     }
 }
