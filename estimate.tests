@@ -214,6 +214,55 @@ test "over all possible samples, at least 95% of intervals hold the truth" (
   }
 }
 
+// Every tally that so many checks of these photos could give, with its chance, unless that's tiny.
+fn likely_tallies(photos: Tally, checks: Size) -> List<(F64, Tally)> {
+  var tallies = List<(F64, Tally)>()
+  for hits in 0..=min(photos.hits, checks) {
+    with_hits = chance_of(hits, checks, photos.hits, photos.checks())
+    if with_hits < 1e-6 { continue }
+    for misses in 0..=min(photos.misses, checks - hits) {
+      chance =
+        with_hits * chance_of(misses, checks - hits, photos.misses, photos.misses + photos.left_out)
+      if chance >= 1e-6 {
+        tallies.push((chance, tally(hits, misses, checks - hits - misses)))
+      }
+    }
+  }
+
+  tallies
+}
+
+test "over all possible samples, at least 95% of shares hold the truth, however many are left out" {
+  // A group of 2,000 photos is beside one that was checked in full, and that mostly goes the other
+  // way.
+  (common, rare, known) =
+    (each(10, 50, 90, 130, 170, 250, 400, 1000), each(0, 20), each(20, 500, 4000))
+  (checks, later_checks) = each((2, 4), (20, 20), (50, 50), (40, 90))
+  (photos, others) = each(
+    (tally(rare, common, 2000 - common - rare), tally(known, 0)),
+    (tally(common, rare, 2000 - common - rare), tally(0, known)),
+  )
+
+  exact = evenly(others, tally(0, 0), weight: 1)
+  truth = F64(photos.hits + others.hits) / F64(common + rare + others.checks())
+  pilot_covers = 2000 * checks / (checks + later_checks)
+
+  var holding = 0.0
+  for (chance, pilot) in likely_tallies(photos, checks) {
+    rest = tally(
+      photos.hits - pilot.hits,
+      photos.misses - pilot.misses,
+      photos.left_out - pilot.left_out,
+    )
+    for (later_chance, follow_up) in likely_tallies(rest, later_checks) {
+      share = share_of([exact, Stratum { size: 2000, pilot_covers, pilot, follow_up }])
+      if share.low <= truth <= share.high { holding += chance * later_chance }
+    }
+  }
+
+  expect holding >= 0.95
+}
+
 test "over all possible samples, the lean is the bias, and is within the photos that were ceded" {
   (size, hits, due) = (20, each(0..=20), 8)
   var bias = 0.0, mean_lean = 0.0
