@@ -64,7 +64,7 @@ const z = 1.96
 pub fn estimate_count(strata: [Stratum]) -> Estimate {
   totals = add_up(strata)
   errors = errors_of(strata, 0.0)
-  (below, above) = totals.reach(errors)
+  (below, above) = totals.reach(errors, 0.0)
   Estimate {
     value: totals.hits,
     standard_error: errors.standard_error(),
@@ -81,7 +81,7 @@ pub fn estimate_share(strata: [Stratum]) -> Estimate? {
 
   value = totals.hits / whole
   errors = errors_of(strata, value)
-  (below, above) = totals.reach(errors)
+  (below, above) = totals.reach(errors, value)
   largest_whole = totals.seen_hits + totals.seen_misses + totals.unchecked
   least = totals.seen_hits / largest_whole
   most = (totals.seen_hits + totals.unchecked) / largest_whole
@@ -111,7 +111,7 @@ pub fn estimate_rate(strata: [Stratum], effort: u64) -> Rate {
 
   totals = add_up(strata)
   errors = errors_of(strata, 0.0)
-  (below, above) = totals.reach(errors)
+  (below, above) = totals.reach(errors, 0.0)
   (least, most, units) = (totals.seen_hits, totals.seen_hits + totals.unchecked, F64(effort))
   Rate {
     value: totals.hits / units,
@@ -172,10 +172,15 @@ fn Reach.per(self, units: F64) -> Reach {
 }
 
 // Returns how far an interval reaches below its estimate and above it, in photos.
-fn Totals.reach(self, errors: Errors) -> (Reach, Reach) {
+fn Totals.reach(self, errors: Errors, share: F64) -> (Reach, Reach) {
   Errors { variance, lean } = errors
-  below = Reach { margin: margin(variance, @step_down), lean: max(lean, 0.0) }
-  above = Reach { margin: margin(variance, @step_up), lean: max(-lean, 0.0) }
+
+  // A miss that takes a hit's place moves hits - share × (hits + misses) by 1. One that takes the
+  // place of a left-out photo moves it by `share`, and a hit that does so by the rest.
+  step_down = max(@step_down, share * @left_out_step_down)
+  step_up = max(@step_up, (1.0 - share) * @left_out_step_up)
+  below = Reach { margin: margin(variance, step_down), lean: max(lean, 0.0) }
+  above = Reach { margin: margin(variance, step_up), lean: max(-lean, 0.0) }
   (below, above)
 }
 
@@ -200,6 +205,9 @@ data Totals {
   // The most unchecked photos that one check stands for, where misses are rare and where hits are.
   step_down: F64 = 0.0,
   step_up: F64 = 0.0,
+  // The same, where they're rare among all the checks, including those that are left out.
+  left_out_step_down: F64 = 0.0,
+  left_out_step_up: F64 = 0.0,
 }
 
 fn add_up(strata: [Stratum]) -> Totals {
@@ -223,8 +231,12 @@ fn Totals.add(edit self, tally: Tally, covered: Size) {
   @seen_hits += F64(tally.hits)
   @seen_misses += F64(tally.misses)
   @unchecked += unchecked
-  if tally.misses <= tally.hits { @step_down = max(@step_down, unchecked / checks) }
-  if tally.hits <= tally.misses { @step_up = max(@step_up, unchecked / checks) }
+
+  step = unchecked / checks
+  if tally.misses <= tally.hits { @step_down = max(@step_down, step) }
+  if tally.hits <= tally.misses { @step_up = max(@step_up, step) }
+  if 2 * tally.misses <= tally.checks() { @left_out_step_down = max(@left_out_step_down, step) }
+  if 2 * tally.hits <= tally.checks() { @left_out_step_up = max(@left_out_step_up, step) }
 }
 
 // How far off an estimate of hits - share × (hits + misses) may be. If no pilot had ceded any
