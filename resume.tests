@@ -1,7 +1,7 @@
 import ./catalog { Catalog, Label, Photo }
 import ./network { Network, deer, plan_of }
 import ./photocheck { RecordMismatch, Survey }
-import ./plan { Plan }
+import ./plan { Plan, Refusal }
 
 fn catalog_of(photos: [Photo]) -> Catalog {
   var catalog = Catalog.new()
@@ -49,4 +49,90 @@ test "a survey is refused with other photos, and resumes with its own in any ord
   var resumed = Survey.resume(catalog_of(photos.reversed()), plan, saved)
   _ = network.answer_all(edit resumed)
   expect resumed.report() == report
+}
+
+// With so few choices, photos usually share a group, and names run together in the same ways.
+const names: List<Text> = ["", "a", "aa"]
+const labels: List<Label> = [:no_animal, :animal("a"), :animal("no animal")]
+type Pick = Int where 0 <= it <= 2
+data Batch { site: Pick, lighting: Pick, label: Pick, more: Pick }
+type Batches = List<Batch> where 1 <= it.size <= 4
+
+fn Batch.photo(self, id: u64) -> Photo {
+  Photo { id, site: names[@site], lighting: names[@lighting], predicted: labels[@label] }
+}
+
+fn photos_of(batches: Batches) -> List<Photo> {
+  var photos = List<Photo>()
+  for batch in batches {
+    for _ in 0..1 + 4 * batch.more { photos.push(batch.photo(u64(photos.size))) }
+  }
+
+  photos
+}
+
+// Returns a survey that has taken so many steps, each of which is a request or a verdict.
+fn after_steps(catalog: Catalog, plan: Plan, steps: Int) -> Survey {
+  var survey = Survey.new(catalog, plan), waiting = List<u64>()
+  for _ in 0..steps {
+    if waiting.pop() is some(photo) {
+      survey.record(photo, if photo % 3 == 0 { deer } else { :unreadable })
+    } else {
+      waiting = survey.next_round() else break
+    }
+  }
+
+  survey
+}
+
+// Checks about half of the photos that the minimums leave.
+fn plan_for(catalog: Catalog, seed: u64) -> Plan {
+  needed = catalog.members.values().sum(photos => min(photos.size, 2))
+  plan_of((needed + catalog.ids.size) / 2, 1, 2, seed)
+}
+
+type Steps = Int where 1 <= it <= 25
+
+test "wherever a survey is saved, it resumes with its own photos and no others" (
+  batches: Batches,
+  steps: Steps,
+  seed: u64,
+  change: (u8, u8, Batch, u64),
+) {
+  photos = photos_of(batches)
+  plan = plan_for(catalog_of(photos), seed)
+  survey = after_steps(catalog_of(photos), plan, steps)
+  saved = survey.draws()
+
+  (one, other) = (photos[Int(change.0) % photos.size], photos[Int(change.1) % photos.size])
+  (batch, new_id) = (change.2, max(change.3, u64(photos.size)))
+  rest = photos.filter(photo => photo != one)
+  given = each(
+    photos.reversed(),
+    rest,
+    photos + [batch.photo(new_id)],
+    rest + [Photo { ..one, id: new_id }],
+    rest + [batch.photo(one.id)],
+    // A whole group gets other names.
+    photos.map(photo => if Photo { ..photo, id: one.id } == one {
+      batch.photo(photo.id)
+    } else {
+      photo
+    }),
+    // Two photos change places.
+    rest.map(photo => if photo == other { Photo { ..other, id: one.id } } else { photo })
+      + [Photo { ..one, id: other.id }],
+  )
+
+  catalog = catalog_of(given)
+  _ = Survey.new(catalog, plan) catch refusal {
+    expect Survey.resume(catalog, plan, saved) fails Refusal(given_back) and given_back == refusal
+    return
+  }
+
+  if Set.of(given) == Set.of(photos) {
+    expect Survey.resume(catalog, plan, saved).draws() == survey.draws()
+  } else {
+    expect Survey.resume(catalog, plan, saved) fails RecordMismatch {}
+  }
 }
