@@ -122,7 +122,9 @@ test "a listed label that no photo has is refused, whatever the budget, and give
   // Volunteers would see foxes, but none was predicted.
   plan = listing([:animal("wolf"), :animal("fox")], budget: budget)
   expect Survey.new(catalog, plan) fails :unknown_label(:animal("fox"))
-  expect Survey.resume(catalog, plan, []) fails :unknown_label(:animal("fox"))
+  saved = Survey.new(catalog, listing([])).save()
+  expect Survey.resume(catalog, plan, saved) fails :unknown_label(:animal("fox"))
+  expect Survey.resume_old_record(catalog, plan, []) fails :unknown_label(:animal("fox"))
 }
 
 test "no animal is refused if it was never predicted" {
@@ -154,8 +156,9 @@ test "a survey that's saved halfway through its follow-up resumes with the same 
   half = follow_up.size / 2
   for photo in follow_up[..half] { survey.record(photo, network.truth[Int(photo)]) }
 
-  saved = survey.draws()
-  expect Survey.resume(network.catalog, listing([], seed), saved) fails RecordMismatch {}
+  (saved, unlisted) = (survey.save(), listing([], seed))
+  expect Survey.resume(network.catalog, unlisted, saved) fails :other_draws
+  expect Survey.resume_old_record(network.catalog, unlisted, saved.draws) fails RecordMismatch {}
 
   var resumed = Survey.resume(network.catalog, plan, saved)
   for photo in follow_up[half..] { resumed.record(photo, network.truth[Int(photo)]) }
@@ -271,5 +274,5 @@ test "a record from before labels could be listed resumes with nothing listed" {
   }
 
   plan = plan_of(40, 3, 5, seed: 1)
-  expect Survey.resume(network.catalog, plan, saved).report() == network.survey(plan)
+  expect Survey.resume_old_record(network.catalog, plan, saved).report() == network.survey(plan)
 }

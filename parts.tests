@@ -132,7 +132,7 @@ test "names are in order even if the first site doesn't have the first of them" 
 
 test "a survey that was saved and resumed gives the same parts" (seed: u64) {
   survey = finished(seed)
-  resumed = Survey.resume(three_sites().catalog, plan_of(60, 3, 5, seed), survey.draws())
+  resumed = Survey.resume(three_sites().catalog, plan_of(60, 3, 5, seed), survey.save())
   site_lists: List<List<Text>> = [["ridge", "marsh", "ridge"], ["marsh"], ["pond"]]
   for sites in site_lists {
     expect resumed.report_on(Part { ..night, sites }) == survey.report_on(Part { ..night, sites })

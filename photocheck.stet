@@ -2,7 +2,8 @@
 //
 // Add the photos to a `Catalog`, and make a `Survey` of it. Then call `next_round` for the photos
 // to check, and `record` with each verdict, until there's no round left. `report` has the results,
-// and `report_on`, `split` and `compare` have those of parts of the network.
+// and `report_on`, `split` and `compare` have those of parts of the network. To survive a restart,
+// store what `save` returns, and give it to `Survey.resume`.
 
 import ./catalog { Catalog, GroupKey, Label, PhotoId, Species }
 import ./estimate { Estimate }
@@ -15,6 +16,7 @@ import ./report {
 import ./sampler {
   BadVerdict, Draw, Round, Sampler, Verdict, adds_draws, answered_in, drawn_from, piloted,
 }
+import ./saved { Mismatch, SavedSurvey, fingerprint_of }
 import ./totals { has_totals_of, totals_match_record }
 
 // The last round that was requested.
@@ -38,7 +40,7 @@ Unfinished is Shown {
   }
 }
 
-// The saved draws aren't the ones that this catalog and plan lead to.
+// An old record's draws aren't the ones that this catalog and plan lead to.
 pub data RecordMismatch {}
 
 RecordMismatch is Shown {
@@ -47,7 +49,7 @@ RecordMismatch is Shown {
 
 // A stratified sample that's being checked. It doesn't see photos that are added to its catalog
 // later.
-pub type Survey { plan: Plan, sampler: Sampler, stage: Stage }
+pub type Survey { plan: Plan, sampler: Sampler, stage: Stage, fingerprint: u64 }
   claim @plan.fits(@sampler.pools)
   claim if @stage is :not_started {
     @sampler.draws.size == 0 and every pool in @sampler.pools { pool.undrawn.size == pool.size }
@@ -91,29 +93,61 @@ export fn Survey.new(catalog: Catalog, plan: Plan) -> Survey fails Refusal {
   sampler = Sampler.new(catalog, plan.seed)
   prove sampler.pools.sum(pool => plan.minimum_of(pool)) == needed
   plan.check(sampler.pools)
-  Survey { plan, sampler, stage: :not_started }
+  fingerprint = fingerprint_of(sampler.pools)
+  Survey { plan, sampler, stage: :not_started, fingerprint }
 }
 
-// Rebuilds a survey from what its `draws` returned, in any order, and from the same photos and
-// plan. Draws that had no verdict can still be given one, and aren't requested again.
-export fn Survey.resume(catalog: Catalog, plan: Plan, saved: [Draw]) -> Survey
-    fails Refusal | RecordMismatch {
+// Returns what to store in order to `resume`. Call it after each `next_round`, before the photos
+// are handed out, and keep its verdicts up to date.
+export fn Survey.save(self) -> SavedSurvey {
+  claim result.draws == @draws()
+
+  SavedSurvey { fingerprint: @fingerprint, draws: @draws() }
+}
+
+// Rebuilds a survey from what its `save` returned, and from the same photos and plan. Draws that
+// had no verdict can still be given one, and aren't requested again.
+export fn Survey.resume(catalog: Catalog, plan: Plan, saved: SavedSurvey) -> Survey
+    fails Refusal | Mismatch {
   claim if succeeds {
-    result.plan == plan and is_permutation(result.draws(), saved)
+    result.plan == plan and is_permutation(result.draws(), saved.draws)
   }
 
   claim if succeeds { identical(result.sampler.catalog, catalog) }
 
   var survey = Survey.new(catalog, plan)
-  for round in Round.all {
-    survey.replay(saved.filter(draw => draw.round == round)) catch _ { fail RecordMismatch {} }
+  if survey.fingerprint != saved.fingerprint { fail Mismatch.other_photos }
+  survey.restore(saved.draws) catch _ { fail Mismatch.other_draws }
+  survey
+}
+
+// Resumes a survey that was saved as just its draws, before there was `save`. This only checks that
+// the catalog and plan lead to those draws, so it can accept other photos or another plan.
+export fn Survey.resume_old_record(catalog: Catalog, plan: Plan, draws: [Draw]) -> Survey
+    fails Refusal | RecordMismatch {
+  claim if succeeds {
+    result.plan == plan and is_permutation(result.draws(), draws)
   }
 
-  if survey.draws().sorted_by(draw => draw.photo) != saved.sorted_by(draw => draw.photo) {
+  claim if succeeds { identical(result.sampler.catalog, catalog) }
+
+  var survey = Survey.new(catalog, plan)
+  survey.restore(draws)
+  survey
+}
+
+// Takes a new survey to where it has these draws, which may be in any order.
+fn Survey.restore(edit self, saved: [Draw]) fails RecordMismatch {
+  claim if succeeds { is_permutation(@draws(), saved) }
+  claim @plan == old @plan and identical(@sampler.catalog, old @sampler.catalog)
+
+  for round in Round.all {
+    @replay(saved.filter(draw => draw.round == round)) catch _ { fail RecordMismatch {} }
+  }
+
+  if @draws().sorted_by(draw => draw.photo) != saved.sorted_by(draw => draw.photo) {
     fail RecordMismatch {}
   }
-
-  survey
 }
 
 // Draws the next round again, if any of it was saved, and gives it its verdicts.
@@ -187,7 +221,7 @@ export fn Survey.record(edit self, photo: PhotoId, verdict: Verdict) fails BadVe
   @sampler.record(photo, verdict)
 }
 
-// Returns every draw so far, with its verdict if it has one. Save these to be able to `resume`.
+// Returns every draw so far, with its verdict if it has one.
 export fn Survey.draws(self) -> List<Draw> {
   claim result.size == @sampler.draws.size
   claim every draw in result { @sampler.draws.get(draw.photo) == draw }

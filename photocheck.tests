@@ -127,19 +127,35 @@ test "there's no report until the last verdict is in" {
 test "a survey that's resumed after every verdict ends as if it had never stopped" (seed: u64) {
   network = clear_and_murky()
   plan = plan_of(12, 3, 4, seed)
-  var survey = Survey.resume(network.catalog, plan, []), requested = List<PhotoId>()
+  var survey = Survey.resume(network.catalog, plan, Survey.new(network.catalog, plan).save())
+  var requested = List<PhotoId>()
   while survey.next_round() is some(photos) {
     requested.extend(photos)
     for photo in photos {
-      survey = Survey.resume(network.catalog, plan, survey.draws())
+      survey = Survey.resume(network.catalog, plan, survey.save())
       survey.record(photo, network.truth[Int(photo)])
     }
 
-    survey = Survey.resume(network.catalog, plan, survey.draws().reversed())
+    reversed = SavedSurvey { ..survey.save(), draws: survey.draws().reversed() }
+    survey = Survey.resume(network.catalog, plan, reversed)
   }
 
   expect requested.size == 12 and Set.of(requested).size == 12
   expect survey.report() == network.survey(plan)
+}
+
+test "an old record resumes, wherever it was saved" (seed: u64) {
+  network = clear_and_murky()
+  plan = plan_of(12, 3, 4, seed)
+  var survey = Survey.resume_old_record(network.catalog, plan, [])
+  while survey.next_round() is some(photos) {
+    for photo in photos {
+      survey = Survey.resume_old_record(network.catalog, plan, survey.draws().reversed())
+      survey.record(photo, network.truth[Int(photo)])
+    }
+  }
+
+  expect survey.save() == network.finish(plan).save()
 }
 
 test "a record that's damaged, or from another survey, is refused" {
@@ -158,5 +174,7 @@ test "a record that's damaged, or from another survey, is refused" {
     network.survey(plan_of(13, 3, 4)).draws,
   )
 
-  expect Survey.resume(network.catalog, plan, damaged) fails RecordMismatch {}
+  with_damage = SavedSurvey { ..network.finish(plan).save(), draws: damaged }
+  expect Survey.resume(network.catalog, plan, with_damage) fails :other_draws
+  expect Survey.resume_old_record(network.catalog, plan, damaged) fails RecordMismatch {}
 }

@@ -1,6 +1,6 @@
 import ./catalog { Catalog, Label, Photo }
 import ./network { Network, deer, plan_of }
-import ./photocheck { RecordMismatch, Survey }
+import ./photocheck { Survey }
 import ./plan { Plan, Refusal }
 
 fn catalog_of(photos: [Photo]) -> Catalog {
@@ -28,7 +28,7 @@ test "a survey is refused with other photos, and resumes with its own in any ord
   photos = List.filled_by(1000, deer_photo)
   network = Network { catalog: catalog_of(photos), truth: List.filled(1000, deer) }
   plan = plan_of(100, 10, 20, seed: 1)
-  saved = network.after_rounds(plan, each(1, 2)).draws()
+  saved = network.after_rounds(plan, each(1, 2)).save()
 
   report = network.survey(plan)
   unseen = photos.find_last_where(photo => report.draws.all(draw => draw.photo != photo.id))
@@ -44,7 +44,7 @@ test "a survey is refused with other photos, and resumes with its own in any ord
     without_one + [Photo { ..photos[unseen], predicted: elk }],
   )
 
-  expect Survey.resume(catalog_of(others), plan, saved) fails RecordMismatch {}
+  expect Survey.resume(catalog_of(others), plan, saved) fails :other_photos
 
   var resumed = Survey.resume(catalog_of(photos.reversed()), plan, saved)
   _ = network.answer_all(edit resumed)
@@ -102,7 +102,7 @@ test "wherever a survey is saved, it resumes with its own photos and no others" 
   photos = photos_of(batches)
   plan = plan_for(catalog_of(photos), seed)
   survey = after_steps(catalog_of(photos), plan, steps)
-  saved = survey.draws()
+  saved = survey.save()
 
   (one, other) = (photos[Int(change.0) % photos.size], photos[Int(change.1) % photos.size])
   (batch, new_id) = (change.2, max(change.3, u64(photos.size)))
@@ -131,8 +131,27 @@ test "wherever a survey is saved, it resumes with its own photos and no others" 
   }
 
   if Set.of(given) == Set.of(photos) {
-    expect Survey.resume(catalog, plan, saved).draws() == survey.draws()
+    expect Survey.resume(catalog, plan, saved).save() == saved
   } else {
-    expect Survey.resume(catalog, plan, saved) fails RecordMismatch {}
+    expect Survey.resume(catalog, plan, saved) fails :other_photos
   }
+}
+
+test "names that run together are told apart" {
+  photo = Photo { id: 1, site: "ab", lighting: "c", predicted: :animal("de") }
+  plan = plan_of(1, 1, 2)
+  saved = after_steps(catalog_of([photo]), plan, 1).save()
+  other = each(
+    Photo { ..photo, site: "a", lighting: "bc" },
+    Photo { ..photo, lighting: "cd", predicted: :animal("e") },
+    Photo { ..photo, lighting: "cde", predicted: :no_animal },
+  )
+
+  expect Survey.resume(catalog_of([other]), plan, saved) fails :other_photos
+}
+
+test "a fingerprint stays what callers have stored" {
+  photos = List.filled_by(3, deer_photo) + [Photo { ..deer_photo(9), predicted: :no_animal }]
+  expect Survey.new(catalog_of(photos), plan_of(4, 1, 2)).save().fingerprint
+    == 4_357_838_118_085_068_987
 }

@@ -33,7 +33,7 @@ fn a_million_checks_in_twenty_thousand_groups_take_seconds() {
         }
     }
 
-    let resumed = Survey::resume(&catalog, &plan, &survey.draws().unwrap()).unwrap();
+    let resumed = Survey::resume(&catalog, &plan, &survey.save().unwrap()).unwrap();
     let report = resumed.report().unwrap();
     assert_eq!(
         (report.groups.len(), report.draws.len()),

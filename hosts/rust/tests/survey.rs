@@ -172,10 +172,10 @@ fn a_restart_carries_on_with_the_photos_that_have_no_verdict() {
     for id in survey.next_round().unwrap().unwrap().into_iter().take(100) {
         survey.record(id, &network::verdict(id)).unwrap();
     }
-    let saved = survey.draws().unwrap();
+    let saved = survey.save().unwrap();
 
     let mut survey = Survey::resume(&catalog_of(photos().rev()), &PLAN, &saved).unwrap();
-    for draw in saved.iter().filter(|draw| draw.verdict.is_none()) {
+    for draw in saved.draws.iter().filter(|draw| draw.verdict.is_none()) {
         survey
             .record(draw.photo, &network::verdict(draw.photo))
             .unwrap();
