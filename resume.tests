@@ -1,5 +1,5 @@
 import ./catalog { Catalog, Label, Photo }
-import ./network { Network, deer, plan_of }
+import ./network { Network, deer, empty, lynx, plan_of }
 import ./photocheck { Survey }
 import ./plan { Plan, Refusal }
 
@@ -49,6 +49,60 @@ test "a survey is refused with other photos, and resumes with its own in any ord
   var resumed = Survey.resume(catalog_of(photos.reversed()), plan, saved)
   _ = network.answer_all(edit resumed)
   expect resumed.report() == report
+}
+
+fn with_rare_lynx() -> Network {
+  var network = Network {}
+  network.add("ridge", :no_animal, [(100_000, empty)])
+  network.add("ridge", :animal("lynx"), [(300, lynx)])
+  network
+}
+
+const lynx_plan = plan_of(2000, 10, 20, seed: 1, check_in_full: [:animal("lynx")])
+
+test "a survey is refused with another plan, and resumes with a label listed twice" {
+  network = with_rare_lynx()
+  saved = network.after_rounds(lynx_plan, 1).save()
+  unlisted = Plan { ..lynx_plan, check_in_full: [] }
+  for other in [
+    unlisted,
+    Plan { ..lynx_plan, budget: 2400 },
+    Plan { ..lynx_plan, pilot_per_group: 11 },
+    Plan { ..lynx_plan, minimum_per_group: 25 },
+    Plan { ..lynx_plan, seed: 2 },
+  ] {
+    expect Survey.resume(network.catalog, other, saved) fails
+  }
+
+  var grown = copy network
+  grown.add("ridge", :no_animal, [(1, empty)])
+  expect Survey.resume(grown.catalog, unlisted, saved) fails :other_photos
+
+  twice = Plan { ..lynx_plan, check_in_full: [:animal("lynx"), :animal("lynx")] }
+  var resumed = Survey.resume(network.catalog, twice, saved)
+  _ = network.answer_all(edit resumed)
+  expect resumed.draws().count(draw => draw.photo >= 100_000 and draw.verdict == lynx) == 300
+}
+
+test "a survey that has lost a draw is refused for its draws" {
+  network = with_rare_lynx()
+  var saved = network.finish(lynx_plan).save()
+  _ = saved.draws.remove(1000)
+  expect Survey.resume(network.catalog, lynx_plan, saved) fails :other_draws
+}
+
+test "an old record resumes with the draws and counts that it had" {
+  network = with_rare_lynx()
+  draws = network.finish(lynx_plan).draws()
+
+  // This is from the record of the last version that saved only the draws.
+  var checksum = 0
+  for at, draw in draws { checksum += (at + 1) * Int(draw.photo) }
+  expect checksum == 127_417_898_555
+
+  report = Survey.resume_old_record(network.catalog, lynx_plan, draws).report()
+  expect report.draws == draws and report.no_animal.corrected.value == 100_000.0
+  expect report.species["lynx"].corrected.value == 300.0
 }
 
 // With so few choices, photos usually share a group, and names run together in the same ways.
