@@ -209,3 +209,36 @@ test "a fingerprint stays what callers have stored" {
   expect Survey.new(catalog_of(photos), plan_of(4, 1, 2)).save().fingerprint
     == 4_357_838_118_085_068_987
 }
+
+type Picks = List<Pick> where it.size <= 3
+
+test "wherever a survey is saved, it resumes with its own plan and no other" (
+  batches: Batches,
+  steps: Steps,
+  seeds: (u64, u64),
+  picks: (Picks, Picks),
+) {
+  // Every label has a photo, and the budget has room for a list.
+  photos = photos_of(batches)
+  var catalog = catalog_of(photos)
+  for at, predicted in labels { catalog.add(Photo { ..deer_photo(100 + at), predicted }) }
+  for id in 200..210 { catalog.add(deer_photo(id)) }
+  (listed, other_list) = (picks.0.map(pick => labels[pick]), picks.1.map(pick => labels[pick]))
+  plan = plan_of(catalog.ids.size - 2, 1, 3, seeds.0, listed)
+  survey = after_steps(catalog, plan, steps)
+
+  (given, is_same) = each(
+    (Plan { ..plan, check_in_full: listed.reversed() + listed }, true),
+    (Plan { ..plan, check_in_full: other_list }, Set.of(other_list) == Set.of(listed)),
+    (Plan { ..plan, budget: plan.budget + 1 }, false),
+    (Plan { ..plan, pilot_per_group: 2 }, false),
+    (Plan { ..plan, minimum_per_group: 2 }, false),
+    (Plan { ..plan, seed: seeds.1 }, seeds.0 == seeds.1),
+  )
+
+  if is_same {
+    expect Survey.resume(catalog, given, survey.save()).draws() == survey.draws()
+  } else {
+    expect Survey.resume(catalog, given, survey.save()) fails
+  }
+}
