@@ -157,7 +157,7 @@ test "a survey that's saved halfway through its follow-up resumes with the same 
   for photo in follow_up[..half] { survey.record(photo, network.truth[Int(photo)]) }
 
   (saved, unlisted) = (survey.save(), listing([], seed))
-  expect Survey.resume(network.catalog, unlisted, saved) fails :other_draws
+  expect Survey.resume(network.catalog, unlisted, saved) fails :other_plan
   expect Survey.resume_old_record(network.catalog, unlisted, saved.draws) fails RecordMismatch {}
 
   var resumed = Survey.resume(network.catalog, plan, saved)

@@ -100,15 +100,19 @@ export fn Survey.new(catalog: Catalog, plan: Plan) -> Survey fails Refusal {
 // Returns what to store in order to `resume`. Call it after each `next_round`, before the photos
 // are handed out, and keep its verdicts up to date.
 export fn Survey.save(self) -> SavedSurvey {
-  claim result.draws == @draws()
+  claim result.plan == @plan and result.draws == @draws()
 
-  SavedSurvey { fingerprint: @fingerprint, draws: @draws() }
+  SavedSurvey { fingerprint: @fingerprint, plan: @plan, draws: @draws() }
 }
 
 // Rebuilds a survey from what its `save` returned, and from the same photos and plan. Draws that
 // had no verdict can still be given one, and aren't requested again.
 export fn Survey.resume(catalog: Catalog, plan: Plan, saved: SavedSurvey) -> Survey
     fails Refusal | Mismatch {
+  // **A survey resumes only with its own plan,** which is never refused as another.
+  claim if succeeds or fails :other_draws { plan.is_same_as(saved.plan) }
+  claim if fails :other_plan { not plan.is_same_as(saved.plan) }
+
   claim if succeeds {
     result.plan == plan and is_permutation(result.draws(), saved.draws)
   }
@@ -117,6 +121,7 @@ export fn Survey.resume(catalog: Catalog, plan: Plan, saved: SavedSurvey) -> Sur
 
   var survey = Survey.new(catalog, plan)
   if survey.fingerprint != saved.fingerprint { fail Mismatch.other_photos }
+  if not plan.is_same_as(saved.plan) { fail Mismatch.other_plan }
   survey.restore(saved.draws) catch _ { fail Mismatch.other_draws }
   survey
 }

@@ -21,6 +21,20 @@ pub data Plan {
   check_in_full: List<Label> = [],
 } where 1 <= pilot_per_group < minimum_per_group
 
+// True if the plans differ in no more than the order and repeats of their lists.
+pub fn Plan.is_same_as(self, other: Plan) -> Bool {
+  claim result
+    == (@budget == other.budget
+      and @pilot_per_group == other.pilot_per_group
+      and @minimum_per_group == other.minimum_per_group
+      and @seed == other.seed
+      and (every label in @check_in_full { other.check_in_full.has(label) })
+      and (every label in other.check_in_full { @check_in_full.has(label) }))
+
+  Plan { ..self, check_in_full: [] } == Plan { ..other, check_in_full: [] }
+    and Set.of(@check_in_full) == Set.of(other.check_in_full)
+}
+
 // Why a survey wasn't started.
 pub type Refusal =
   | no_photos

@@ -71,7 +71,7 @@ test "a survey is refused with another plan, and resumes with a label listed twi
     Plan { ..lynx_plan, minimum_per_group: 25 },
     Plan { ..lynx_plan, seed: 2 },
   ] {
-    expect Survey.resume(network.catalog, other, saved) fails
+    expect Survey.resume(network.catalog, other, saved) fails :other_plan
   }
 
   var grown = copy network
@@ -239,6 +239,6 @@ test "wherever a survey is saved, it resumes with its own plan and no other" (
   if is_same {
     expect Survey.resume(catalog, given, survey.save()).draws() == survey.draws()
   } else {
-    expect Survey.resume(catalog, given, survey.save()) fails
+    expect Survey.resume(catalog, given, survey.save()) fails :other_plan
   }
 }

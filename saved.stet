@@ -1,12 +1,14 @@
 // What a caller saves of a survey, so that it can be resumed, and only as the survey that it was.
 
 import xxh
+import ./plan { Plan }
 import ./sampler { Draw, Pool }
 
 // A survey as it stood when it was saved. It doesn't grow with the photos that weren't requested.
 pub data SavedSurvey {
   // A checksum of every photo's id, site, lighting and predicted label.
   fingerprint: u64,
+  plan: Plan,
   // These may be stored in any order, and a verdict that comes in later may be filled in.
   draws: List<Draw>,
 }
@@ -15,6 +17,8 @@ pub data SavedSurvey {
 pub type Mismatch =
   // A photo was added or removed, or has another site, lighting or predicted label.
   | other_photos
+  // The budget, pilot, minimum, seed or listed labels differ.
+  | other_plan
   // The rest is right, but the draws are damaged or come from another survey.
   | other_draws
 
@@ -22,6 +26,7 @@ Mismatch is Shown {
   fn text(self) -> Text {
     match self {
       :other_photos => "the survey was saved with other photos"
+      :other_plan => "the survey was saved with another plan"
       :other_draws => "the saved draws aren't the ones that these photos and this plan lead to"
     }
   }

@@ -1,7 +1,10 @@
 use camera_traps::{network, run_survey};
 use std::{collections::HashSet, sync::Mutex, thread};
 use stet_photocheck::stet::{Error, ErrorKind};
-use stet_photocheck::{BadVerdict, Catalog, Label, Photo, Plan, Refusal, Survey, Verdict};
+use stet_photocheck::{
+    BadVerdict, Catalog, Label, Mismatch, Photo, Plan, Refusal, SavedSurvey, Survey,
+    SurveyResumeFailure, Verdict,
+};
 
 const PLAN: Plan = Plan {
     budget: 3000,
@@ -186,4 +189,54 @@ fn a_restart_carries_on_with_the_photos_that_have_no_verdict() {
 
     let uninterrupted = run_survey(photos(), &PLAN, network::verdict).unwrap();
     assert_eq!(survey.report().unwrap(), uninterrupted);
+}
+
+#[test]
+fn a_caller_can_tell_why_a_survey_among_five_million_photos_does_not_resume() {
+    use SurveyResumeFailure as Failure;
+
+    let mut catalog = catalog_of((0..5_000_000).map(network::photo));
+    let mut survey = Survey::new(&catalog, &PLAN).unwrap();
+    survey.next_round().unwrap();
+    let saved = survey.save().unwrap();
+    let resumed = Survey::resume(&catalog, &PLAN, &saved).unwrap();
+    assert_eq!(resumed.save().unwrap(), saved);
+
+    // Each slip is added to the ones before it, and is the one that's given.
+    let damaged = SavedSurvey {
+        draws: saved.draws[1..].to_vec(),
+        ..saved
+    };
+    let refusal = |catalog: &Catalog, budget| match Survey::resume(
+        catalog,
+        &Plan { budget, ..PLAN },
+        &damaged,
+    ) {
+        Err(Error::Failed(reason)) => (reason.to_string(), reason),
+        _ => panic!("it wasn't refused"),
+    };
+    assert_eq!(
+        refusal(&catalog, 3000).1,
+        Failure::Mismatch(Mismatch::OtherDraws)
+    );
+    assert_eq!(
+        refusal(&catalog, 3001),
+        (
+            "the survey was saved with another plan".into(),
+            Failure::Mismatch(Mismatch::OtherPlan)
+        )
+    );
+
+    catalog.add(&network::photo(5_000_000)).unwrap();
+    assert_eq!(
+        refusal(&catalog, 3001),
+        (
+            "the survey was saved with other photos".into(),
+            Failure::Mismatch(Mismatch::OtherPhotos)
+        )
+    );
+    assert!(matches!(
+        refusal(&catalog, 1).1,
+        Failure::Refusal(Refusal::BudgetTooSmall { .. })
+    ));
 }
