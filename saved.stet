@@ -35,7 +35,7 @@ Mismatch is Shown {
 // Returns a checksum of pools that haven't been drawn from. They're sorted, so the order in which
 // the photos were added doesn't matter. Callers store it, so it must never change.
 pub fn fingerprint_of(pools: [Pool]) -> u64 {
-  var hash = xxh.Xxh64.new()
+  var hash = xxh.Xxh64.new(), bytes = List<u8>()
   for Pool { key, undrawn, .. } in pools {
     // Each name and list has its size first, so that it can't run into the next.
     for name in [key.site[..], key.lighting[..], key.predicted.order()] {
@@ -44,7 +44,13 @@ pub fn fingerprint_of(pools: [Pool]) -> u64 {
     }
 
     hash.add(u64(undrawn.size).le_bytes())
-    for id in undrawn { hash.add(id.le_bytes()) }
+
+    // Adding the ids one at a time would take several times as long.
+    for ids in undrawn.chunks(1024) {
+      bytes.clear()
+      for id in ids { bytes.put_le64(id) }
+      hash.add(bytes)
+    }
   }
 
   hash.digest()
