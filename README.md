@@ -158,8 +158,19 @@ for site in survey.split(&night, Attribute::Site)? {
 // The cameras ran for 420 hours by day, and 300 by night.
 let more = survey.compare(&day, 420, &night, 300, &Label::Animal("deer".into()))?;
 println!("{:.1} more per hour by day ({:.1} to {:.1})", more.value, more.low, more.high);
+
+// Any of these could show a deer too.
+for (name, part, hours) in [("day", &day, 420.0), ("night", &night, 300.0)] {
+    let unreadable = survey.report_on(part)?.unreadable.corrected.value;
+    println!("{name}: {unreadable:.0} unreadable photos, or {:.1} per hour", unreadable / hours);
+}
 ```
 
+- **Unreadable photos can look like fewer animals.** A comparison counts only the photos in which a
+  volunteer could recognize the species, and its interval doesn't allow for what the unreadable ones
+  show. Take 100 photos by day and 100 by night, with deer in half of the readable ones. If 2 are
+  unreadable by day and 20 by night, the day has exactly 9 more deer. So show each part's unreadable
+  photos beside a difference, as above.
 - **Small parts have wide intervals.** A part's figures come from its own checks alone, and the
   budget is divided for the whole network's sake. So a species that wasn't seen in a part has a
   count of 0, but may have a large upper limit. Raise `minimum_per_group` if each site matters.

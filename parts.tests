@@ -172,6 +172,18 @@ test "unreadable photos don't count as no animal in a comparison" (seed: u64) {
   expect finished(seed).compare(marsh, 1, ridge, 1, :no_animal).value == 200.0
 }
 
+test "a comparison leaves out unreadable photos, and each part's report gives them" {
+  // Half of the readable photos show deer, by day and by night.
+  var network = Network {}
+  network.add("ridge", :animal("deer"), [(49, deer), (49, empty), (2, unreadable)], "day")
+  network.add("ridge", :animal("deer"), [(40, deer), (40, empty), (20, unreadable)], "night")
+  (survey, day) = (network.finish(plan_of(200, 10, 20)), Part { lightings: ["day"] })
+
+  expect survey.compare(day, 1, night, 1, :animal("deer")) == exactly(9.0)
+  expect survey.report_on(day).unreadable.corrected == exactly(2.0)
+  expect survey.report_on(night).unreadable.corrected == exactly(20.0)
+}
+
 test "parts whose lists overlap can be compared if no photo is in both" (seed: u64) {
   survey = finished(seed)
   nothing = Part { ..night, sites: ["pond"] }

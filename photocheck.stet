@@ -406,7 +406,8 @@ export fn Survey.split(self, part: Part, attribute: Attribute) -> List<NamedPart
 
 // Returns the first part's corrected count of `label` per unit of its effort, such as a camera day,
 // minus the second's. The parts can't share a photo. The interval covers labeling mistakes only,
-// and not the luck of which animals passed the cameras.
+// and not the luck of which animals passed the cameras. Unreadable photos count toward no label, so
+// a part that has more of them can seem to have fewer animals: see its report's `unreadable`.
 export fn Survey.compare(
   self,
   first: Part,
