@@ -2,7 +2,9 @@
 
 ## Open questions about the spec
 
-None.
+- Should an accuracy's standard error be widened when only a handful of checks were readable? It
+  comes from those checks, so it can be far below the real error, or 0. Its interval allows for
+  that, and README.md says to go by the interval.
 
 ## Rules that must always hold
 
@@ -18,8 +20,13 @@ None.
 9. In a part or a comparison, an unreadable photo never counts as no animal, and no count or
    difference is shown as certain while unchecked photos could change it.
 10. In a finished survey, every photo with a label that the plan lists has a verdict.
-11. A plan that lists no label gives the draws and figures that it gave before labels could be
-    listed, so surveys that were saved then still resume.
+11. The same photos, plan and verdicts give the same draws in every version, and the same value for
+    each corrected count, accuracy and comparison. So older records still resume. Standard errors
+    and the ends of intervals may change.
+12. About 95% of intervals or more hold the truth, for any accepted plan and however many groups
+    there are.
+13. A survey that's saved by `save` resumes only with its own photos and plan, and then always does.
+    So the way that a fingerprint is worked out never changes.
 
 ## Other rules
 
@@ -38,9 +45,12 @@ None.
 - A second photo with the same id is refused.
 - The draws depend on the seed, the plan, the photos and the pilot's verdicts, and not on the order
   in which photos were added or verdicts came in.
-- A saved record holds only the draws, and not the plan. So until the follow-up is drawn, `resume`
-  accepts another budget or another list of labels. One that's chosen from the pilot's verdicts
-  falls outside the reasoning behind rule 6.
+- A survey that's saved before any photo was requested is tied to its photos and plan too.
+- An old record holds only the draws. So until the follow-up is drawn, `resume_old_record` accepts
+  another budget or another list of labels. One that's chosen from the pilot's verdicts falls
+  outside the reasoning behind rule 6. Its refusal doesn't say what differs, since it can't know.
+- A standard error stands for the whole error, including any lean, and errs wide where one survey
+  can't tell. In a comparison, the two parts' leans cancel as far as they're alike.
 - The follow-up isn't drawn until every pilot photo has a verdict, and there's no report until every
   check has one. A photo that's been lost has to be recorded as unreadable.
 - Counts are whole numbers, so an interval reaches one extra photo to each side, as far as the

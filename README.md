@@ -101,11 +101,49 @@ A round's photos can go to many volunteers at once, and be answered in any order
 **Offer volunteers a list of names,** and don't have them type one. Names match exactly, so a
 volunteer's "Lynx" is a new species, and makes a predicted "lynx" wrong.
 
-To survive a restart, save `survey.draws()` after each `next_round`, before you hand its photos out,
-and keep the verdicts in it up to date. `Survey::resume(&catalog, &plan, &saved)` then carries on.
-The saved draws that have no verdict are the ones still to answer. Save a round all at once, and
-keep the plan and the photos as they were. A record with part of a round is refused. One that has
-lost its whole last round looks like an earlier save, so that round would be requested again.
+## Save and resume
+
+Call `save` after each `next_round`, and store the result before you hand the photos out. Then save
+again as verdicts come in, or fill them in to the stored draws.
+
+```rust
+let mut survey = Survey::new(&catalog, &plan)?;
+survey.next_round()?;
+let saved = survey.save()?; // Store all three fields: fingerprint, plan and draws.
+
+// After a restart, build the catalog and the plan again.
+let mut survey = Survey::resume(&catalog, &plan, &saved)?;
+for draw in saved.draws.iter().filter(|draw| draw.verdict.is_none()) {
+    survey.record(draw.photo, &ask_volunteer(draw.photo))?;
+}
+while let Some(photos) = survey.next_round()? {
+    for id in photos {
+        survey.record(id, &ask_volunteer(id))?;
+    }
+}
+```
+
+A `SavedSurvey` is plain data, to store in any way you like. It has the plan, the draws and a 64-bit
+fingerprint of all the photos, so it doesn't grow with the unchecked ones. The photos may be added
+again in any order, and the order and repeats of the plan's list don't matter. Otherwise `resume`
+gives the first of these reasons that applies:
+
+| Reason | When |
+|-|-|
+| A `Refusal` | The plan couldn't start a survey of these photos. |
+| `Mismatch::OtherPhotos` | Any photo was added or removed, or has another site, lighting or predicted label. |
+| `Mismatch::OtherPlan` | The budget, pilot, minimum, seed or listed labels differ. |
+| `Mismatch::OtherDraws` | Only the draws are wrong, as when part of a round is missing. |
+
+- **Keep the survey's own list of photos and labels,** if the cameras or the labeler are still
+  running. One new photo or label is enough for a refusal.
+- The checks are against slips, and don't stop a forgery. A save that has lost its whole last round
+  looks like an earlier one, so that round would be requested again.
+- **An old record gets weaker checks.** If you saved just `survey.draws()`, before there was `save`,
+  call `Survey::resume_old_record(&catalog, &plan, &draws)`. It only checks that those photos and
+  that plan lead to the same draws, and gives `RecordMismatch` if not. So it can accept photos that
+  were labeled again, or, before the follow-up, another budget, minimum or list, and nothing warns
+  you. For a survey from before plans had a list, that's `vec![]`. Use `save` from then on.
 
 ## Check every photo with a rare label
 
@@ -134,7 +172,6 @@ may list several labels, including `Label::NoAnimal`, in any order.
   may hide more lynx, so the whole report's lynx count still has an interval.
 - **Names match exactly.** If no photo has a listed label, such as "Lynx", the survey is refused
   with `Refusal::UnknownLabel`, which gives the label.
-- **Resume with the same list.** For a survey that was saved before plans had one, that's `vec![]`.
 
 ## Parts of the network
 
@@ -204,7 +241,9 @@ A refusal leaves the survey usable, and gives one of these reasons:
 
 The intervals allow for mistakes that the sample missed, so they usually err on the wide side, most
 of all for rare species and small budgets. They cover only the luck of the draw: volunteers are
-taken to be right.
+taken to be right. Go by the interval and not the standard error where few checks tell anything, as
+for a species that was hardly seen, or an accuracy with only a handful of readable checks. The
+standard error can then be far too small, or 0.
 
 ## If you check most of the photos
 
@@ -215,11 +254,12 @@ a full check, where they become exact.
   some of its own share to make room (NOTES.md). Rare verdicts are undercounted, and more groups
   don't average that out. With 90% checked in groups of 50, a species in a tenth of the photos came
   out about 1% low. The worst that a search found was about 11% low, for a species with one photo
-  in a group of nine, with 82% checked and a pilot of four. The intervals are widened to allow for
-  the lean. In a report, only a group whose `pilot_covers` and `follow_up_checks` add up to its
+  in a group of nine, with 82% checked and a pilot of four. The intervals and standard errors allow
+  for the lean. In a report, only a group whose `pilot_covers` and `follow_up_checks` add up to its
   `photos` can have ceded any, and one with a listed label never has.
-- **The intervals have little width to spare.** In simulations, as few as 95% of them held the
-  truth, and a search may not have found the worst case.
+- **A standard error can be on the wide side.** One survey can't always tell a lean from luck, or
+  say how the last photo or two of a group differ. With hundreds of mixed groups that ceded photos,
+  it was 1.5 times the real error, and it can be many times an error that's next to nothing.
 
 ## What's proved
 
@@ -240,6 +280,12 @@ Checking photos:
 
 - A survey never requests a photo twice, and each photo that it requests goes in the record.
 - A requested photo takes its first verdict. Any other is refused, and changes nothing.
+
+Resuming:
+
+- `save` gives the survey's plan and draws. `resume` succeeds only if it's given the saved budget,
+  pilot, minimum, seed and listed labels, and never refuses those as another plan. Telling other
+  photos from the survey's own is only tested.
 
 The report:
 
@@ -269,9 +315,8 @@ Parts, splits and comparisons:
 
 These limits apply to all of the rules:
 
-- **After a restart, they hold for the photos, plan and draws that you gave to `resume`,** which
-  can't always tell if those have changed. If you resume before the follow-up and leave a label off
-  the list, its photos aren't checked in full, and nothing warns you.
+- **After a restart, they hold for the photos, plan and draws that you gave to `resume`,** or to
+  `resume_old_record`, which can't always tell if those have changed.
 - An invalid argument, such as a blank species or a minimum that isn't larger than the pilot, is
   rejected before the call starts, and not with one of the refusals above.
 - The proofs cover the calls that return. They don't rule out a panic, after which that survey or
@@ -300,12 +345,20 @@ These limits apply to all of the rules:
   their standard errors match the real errors, and at least 95% of their intervals hold the truth.
   That's for the networks in calibration.tests, and isn't a promise for every network. The surveys
   that check most of the photos, above, are in hosts/rust/tests/lean.rs.
+- For every group of up to six photos with four kinds of verdict, and every way that its pilot could
+  size its follow-up, a count's standard error over many such groups is at least the real error, or
+  95% of it where pilots cede photos. So is an accuracy's where they don't (errors.tests).
+- In simulated surveys of 500 to 1,500 groups, and beside a camera whose photos are mostly
+  unreadable, at least 95% of the intervals hold the truth, and the standard errors are from 0.95 to
+  1.6 times the real errors (hosts/rust/tests/coverage.rs).
 - At least 95% of the intervals of parts and comparisons hold the truth, in the simulated surveys of
   calibration.tests, and over all possible samples when one small group is compared with another.
 - Each report checks at run time that every group has a pilot, that it has a follow-up unless the
   pilot checked it in full, and that each round stands for at least its own photos.
-- `resume` checks on every call that the rebuilt survey has exactly the saved draws. That it accepts
-  a good record is tested.
+- Both ways to resume check on every call that the rebuilt survey has exactly the saved draws. That
+  a survey always resumes with its own photos and plan is tested, wherever it was saved, and so are
+  the refusal of other photos and the order of the reasons. The fingerprint is a checksum, so other
+  photos could match it by chance, about once in 2⁶⁴ tries.
 - The Rust caller is tested, with several volunteers at once and at full size, by test/hosts.sh.
   That also times a million checks in 20,000 groups, which take a few seconds, a list of 100,000
   labels, and a split of 1,000 sites, which has to take no longer than five whole reports.
