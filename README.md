@@ -45,7 +45,7 @@ labels that are right: 90.2% (88.7 to 91.6)
 
             predicted  corrected        95% interval     truth  label is right
 boar           213293     247671    231362 to 264643    244385  100.0% (98.2 to 100.0)
-deer           483860     479834    455983 to 503918    471597  89.8% (86.6 to 92.6)
+deer           483860     479834    455983 to 503918    471597  89.8% (86.6 to 92.7)
 fox            143153     116826    103489 to 131078    122754  75.5% (68.1 to 82.8)
 lynx             8229      11022       6977 to 18015      9476  100.0% (96.8 to 100.0)
 no animal     1153930    1039333  1008958 to 1069504   1034074  90.3% (88.2 to 92.1)
