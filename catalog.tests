@@ -1,11 +1,7 @@
+import ./network { catalog_of }
+
 fn photo(id: PhotoId, site: Str, lighting: Str, predicted: Label) -> Photo {
   Photo { id, site, lighting, predicted }
-}
-
-fn catalog_of(photos: [Photo]) -> Catalog {
-  var catalog = Catalog.new()
-  for each_photo in photos { catalog.add(each_photo) }
-  catalog
 }
 
 test "site, lighting and predicted species each set a group apart" {

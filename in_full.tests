@@ -3,26 +3,15 @@
 import ./catalog { Catalog, Label }
 import ./estimate { Estimate }
 import ./model { exactly }
-import ./network { Network, deer, empty, fox, lynx, plan_of, unreadable }
+import ./network {
+  Network, checksum_of, deer, empty, fox, lynx, plan_of, unreadable, with_rare_species, wolf,
+}
 import ./parts { Part }
 import ./photocheck { RecordMismatch, Survey }
 import ./plan { Plan, Refusal }
 import ./sampler { Draw, Round, Verdict }
 
-const wolf = Verdict.shows(:animal("wolf"))
 const labeled_lynx = Part { predicted: [:animal("lynx")] }
-
-// 3,092 photos, of which 62 are labeled lynx and 30 wolf.
-fn with_rare_species() -> Network {
-  var network = Network {}
-  network.add("ridge", :animal("deer"), [(1000, deer)])
-  network.add("ridge", :animal("lynx"), [(25, lynx), (10, fox), (5, unreadable)], "night")
-  network.add("marsh", :no_animal, [(2000, empty)])
-  network.add("marsh", :animal("lynx"), [(5, lynx), (15, empty)], "night")
-  network.add("pond", :animal("lynx"), [(2, lynx)])
-  network.add("pond", :animal("wolf"), [(24, wolf), (6, fox)], "night")
-  network
-}
 
 fn is_labeled_lynx(photo: u64) -> Bool { 1000 <= photo < 1040 or 3040 <= photo < 3062 }
 
@@ -38,7 +27,7 @@ test "a listed label has its usual pilot, and the rest of its photos in the foll
   expect unlisted.next_round() == pilot
   expect pilot.size == 17 and pilot.count(is_labeled_lynx) == 8
 
-  for photo in pilot { survey.record(photo, network.truth[Int(photo)]) }
+  network.answer(edit survey, pilot)
   follow_up = survey.next_round() else panic("there's a follow-up")
   expect follow_up.size == 283 and follow_up.count(is_labeled_lynx) == 54
 }
@@ -149,19 +138,17 @@ test "having no photos is refused before any listed label" {
 test "a survey that's saved halfway through its follow-up resumes with the same list" (seed: u64) {
   network = with_rare_species()
   plan = listing([:animal("lynx")], seed)
-  var survey = Survey.new(network.catalog, plan)
-  pilot = survey.next_round() else panic("there's a pilot")
-  for photo in pilot { survey.record(photo, network.truth[Int(photo)]) }
+  var survey = network.after_pilot(plan)
   follow_up = survey.next_round() else panic("there's a follow-up")
   half = follow_up.size / 2
-  for photo in follow_up[..half] { survey.record(photo, network.truth[Int(photo)]) }
+  network.answer(edit survey, follow_up[..half])
 
   (saved, unlisted) = (survey.save(), listing([], seed))
   expect Survey.resume(network.catalog, unlisted, saved) fails :other_plan
   expect Survey.resume_old_record(network.catalog, unlisted, saved.draws) fails RecordMismatch {}
 
   var resumed = Survey.resume(network.catalog, plan, saved)
-  for photo in follow_up[half..] { resumed.record(photo, network.truth[Int(photo)]) }
+  network.answer(edit resumed, follow_up[half..])
   expect resumed.report() == network.survey(plan)
 }
 
@@ -239,9 +226,7 @@ fn figures(estimate: Estimate) -> List<F64> {
 test "with nothing listed, the draws and the figures are what they always were" {
   report = with_rare_species().survey(plan_of(300, 3, 5, seed: 1))
 
-  var checksum = 0
-  for at, draw in report.draws { checksum += (at + 1) * Int(draw.photo) }
-  expect checksum == 55_515_774
+  expect checksum_of(report.draws) == 55_515_774
   expect report.groups.map(group => (group.follow_up_checks, group.pilot_covers))
     == [(181, 32), (2, 12), (0, 2), (4, 15), (91, 31), (5, 17)]
 

@@ -4,13 +4,20 @@ import ./catalog { Catalog, Label, Photo }
 import ./photocheck { Survey }
 import ./plan { Plan }
 import ./report { Report }
-import ./sampler { Verdict }
+import ./sampler { Draw, Verdict }
 
 pub const deer = Verdict.shows(:animal("deer"))
 pub const fox = Verdict.shows(:animal("fox"))
 pub const lynx = Verdict.shows(:animal("lynx"))
+pub const wolf = Verdict.shows(:animal("wolf"))
 pub const empty = Verdict.shows(:no_animal)
 pub const unreadable = Verdict.unreadable
+
+pub fn catalog_of(photos: [Photo]) -> Catalog {
+  var catalog = Catalog.new()
+  for photo in photos { catalog.add(photo) }
+  catalog
+}
 
 // A photo's id is the position of its verdict in `truth`.
 pub data Network { catalog: Catalog = Catalog.new(), truth: List<Verdict> = [] }
@@ -31,6 +38,18 @@ pub fn Network.add(
   }
 }
 
+// 3,092 photos, of which 62 are labeled lynx and 30 wolf.
+pub fn with_rare_species() -> Network {
+  var network = Network {}
+  network.add("ridge", :animal("deer"), [(1000, deer)])
+  network.add("ridge", :animal("lynx"), [(25, lynx), (10, fox), (5, unreadable)], "night")
+  network.add("marsh", :no_animal, [(2000, empty)])
+  network.add("marsh", :animal("lynx"), [(5, lynx), (15, empty)], "night")
+  network.add("pond", :animal("lynx"), [(2, lynx)])
+  network.add("pond", :animal("wolf"), [(24, wolf), (6, fox)], "night")
+  network
+}
+
 pub fn plan_of(
   budget: Size,
   pilot: Size,
@@ -41,15 +60,27 @@ pub fn plan_of(
   Plan { budget, pilot_per_group: pilot, minimum_per_group: minimum, seed, check_in_full }
 }
 
+pub fn Network.answer(self, edit survey: Survey, photos: [u64]) {
+  for photo in photos { survey.record(photo, @truth[Int(photo)]) }
+}
+
 // Answers every request that's left, and returns the photos that were requested.
 pub fn Network.answer_all(self, edit survey: Survey) -> List<u64> {
   var requested = List<u64>()
   while survey.next_round() is some(photos) {
-    for photo in photos { survey.record(photo, @truth[Int(photo)]) }
+    @answer(edit survey, photos)
     requested.extend(photos)
   }
 
   requested
+}
+
+// Returns a survey that has its pilot's verdicts, and hasn't requested its follow-up.
+pub fn Network.after_pilot(self, plan: Plan) -> Survey {
+  var survey = Survey.new(@catalog, plan)
+  pilot = survey.next_round() else panic("there's a pilot")
+  @answer(edit survey, pilot)
+  survey
 }
 
 pub fn Network.finish(self, plan: Plan) -> Survey {
@@ -59,3 +90,10 @@ pub fn Network.finish(self, plan: Plan) -> Survey {
 }
 
 pub fn Network.survey(self, plan: Plan) -> Report { @finish(plan).report() }
+
+// Sums up which photos were drawn, and in what order.
+pub fn checksum_of(draws: [Draw]) -> Int {
+  var checksum = 0
+  for at, draw in draws { checksum += (at + 1) * Int(draw.photo) }
+  checksum
+}

@@ -25,15 +25,6 @@ fn finished(seed: u64 = 1, budget: Size = 60) -> Survey {
   three_sites().finish(plan_of(budget, 3, 5, seed))
 }
 
-// The same survey, with only its pilot answered. That includes all of the pond's photos.
-fn piloted() -> Survey {
-  network = three_sites()
-  var survey = Survey.new(network.catalog, plan_of(60, 3, 5))
-  pilot = survey.next_round() else panic("there's a pilot")
-  for photo in pilot { survey.record(photo, network.truth[Int(photo)]) }
-  survey
-}
-
 test "a site's figures come from its own photos and checks" (seed: u64) {
   survey = finished(seed)
   (at_marsh, at_ridge) = (survey.report_on(marsh), survey.report_on(ridge))
@@ -232,11 +223,13 @@ test "no animal is refused as a predicted label if it was only seen" {
 }
 
 test "an unfinished survey is refused before any other reason" {
+  // The pilot includes all of the pond's photos.
+  survey = three_sites().after_pilot(plan_of(60, 3, 5))
   part = each(pond, Part { sites: [] }, Part { sites: ["Ridge"] })
-  expect piloted().report_on(part) fails Unfinished { checks_left: 45 }
-  expect piloted().split(part, :site) fails Unfinished { checks_left: 45 }
-  expect piloted().compare(part, 1, ridge, 1, :animal("fox")) fails Unfinished { checks_left: 45 }
-  expect piloted().compare(part, 0, pond, 1, :animal("wolf")) fails Unfinished { checks_left: 45 }
+  expect survey.report_on(part) fails Unfinished { checks_left: 45 }
+  expect survey.split(part, :site) fails Unfinished { checks_left: 45 }
+  expect survey.compare(part, 1, ridge, 1, :animal("fox")) fails Unfinished { checks_left: 45 }
+  expect survey.compare(part, 0, pond, 1, :animal("wolf")) fails Unfinished { checks_left: 45 }
 }
 
 const labels: List<Label> = [:no_animal, :animal("deer"), :animal("lynx")]

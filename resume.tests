@@ -1,34 +1,17 @@
 import ./catalog { Catalog, Label, Photo }
-import ./network { Network, deer, empty, lynx, plan_of }
+import ./network { Network, catalog_of, checksum_of, deer, empty, lynx, plan_of }
 import ./photocheck { Survey }
 import ./plan { Plan, Refusal }
 
-fn catalog_of(photos: [Photo]) -> Catalog {
-  var catalog = Catalog.new()
-  for photo in photos { catalog.add(photo) }
-  catalog
-}
-
 fn deer_photo(id: Int) -> Photo {
   Photo { id: u64(id), site: "ridge", lighting: "day", predicted: :animal("deer") }
-}
-
-// Returns a survey that has requested so many rounds, and has all of their verdicts.
-fn Network.after_rounds(self, plan: Plan, rounds: Int) -> Survey {
-  var survey = Survey.new(@catalog, plan)
-  for _ in 0..rounds {
-    photos = survey.next_round() else panic("there are two rounds")
-    for photo in photos { survey.record(photo, @truth[Int(photo)]) }
-  }
-
-  survey
 }
 
 test "a survey is refused with other photos, and resumes with its own in any order" {
   photos = List.filled_by(1000, deer_photo)
   network = Network { catalog: catalog_of(photos), truth: List.filled(1000, deer) }
   plan = plan_of(100, 10, 20, seed: 1)
-  saved = network.after_rounds(plan, each(1, 2)).save()
+  saved = each(network.after_pilot(plan).save(), network.finish(plan).save())
 
   report = network.survey(plan)
   unseen = photos.find_last_where(photo => report.draws.all(draw => draw.photo != photo.id))
@@ -62,7 +45,7 @@ const lynx_plan = plan_of(2000, 10, 20, seed: 1, check_in_full: [:animal("lynx")
 
 test "a survey is refused with another plan, and resumes with a label listed twice" {
   network = with_rare_lynx()
-  saved = network.after_rounds(lynx_plan, 1).save()
+  saved = network.after_pilot(lynx_plan).save()
   unlisted = Plan { ..lynx_plan, check_in_full: [] }
   for other in [
     unlisted,
@@ -96,9 +79,7 @@ test "an old record resumes with the draws and counts that it had" {
   draws = network.finish(lynx_plan).draws()
 
   // This is from the record of the last version that saved only the draws.
-  var checksum = 0
-  for at, draw in draws { checksum += (at + 1) * Int(draw.photo) }
-  expect checksum == 127_417_898_555
+  expect checksum_of(draws) == 127_417_898_555
 
   report = Survey.resume_old_record(network.catalog, lynx_plan, draws).report()
   expect report.draws == draws and report.no_animal.corrected.value == 100_000.0
