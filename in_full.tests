@@ -1,5 +1,6 @@
 // Surveys whose plan lists labels to check in full.
 
+import ./batches { Batches, Picks, Recipe }
 import ./catalog { Catalog, Label }
 import ./estimate { Estimate }
 import ./model { exactly }
@@ -152,27 +153,15 @@ test "a survey that's saved halfway through its follow-up resumes with the same 
   expect resumed.report() == network.survey(plan)
 }
 
-const labels: List<Label> = [:no_animal, :animal("deer"), :animal("lynx")]
-
-// With so few choices, a label is usually predicted at several sites and in both lightings.
-type Pick = Int where 0 <= it <= 2
-data Batch { site: Pick, is_night: Bool, label: Pick, shown: Pick, more: Pick, blurred: Pick }
-type Batches = List<Batch> where 1 <= it.size <= 6
-type Picks = List<Pick> where it.size <= 4
-
 test "any list and budget are either refused, or get every listed photo a verdict" (
   batches: Batches,
   picks: Picks,
   seed: u64,
 ) {
-  var network = Network {}, predicted = List<Label>()
-  for Batch { site, is_night, label, shown, more, blurred } in batches {
-    verdicts = [(1 + 3 * more, Verdict.shows(labels[shown])), (more, fox), (blurred, unreadable)]
-    network.add("{site}", labels[label], verdicts, if is_night { "night" } else { "day" })
-    predicted.grow_to(network.truth.size, labels[label])
-  }
-
-  listed = picks.map(pick => labels[pick])
+  recipe = Recipe { odd: fox }
+  (network, listed) = (recipe.network(batches), recipe.labels_of(picks))
+  predicted = network.photos.map(photo => photo.predicted)
+  unknown = recipe.labels.first_where(label => listed.has(label) and not predicted.has(label))
   var needed = predicted.count(label => listed.has(label))
   for key, photos in network.catalog.members {
     if not listed.has(key.predicted) { needed += min(photos.size, 3) }
@@ -180,7 +169,7 @@ test "any list and budget are either refused, or get every listed photo a verdic
 
   for budget in 0..=predicted.size + 1 {
     plan = plan_of(budget, 2, 3, seed, listed)
-    if labels.first_where(label => listed.has(label) and not predicted.has(label)) is some(label) {
+    if unknown is some(label) {
       expect Survey.new(network.catalog, plan) fails :unknown_label(label)
     } else if budget < needed {
       expect Survey.new(network.catalog, plan) fails :budget_too_small(needed)

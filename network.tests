@@ -19,8 +19,12 @@ pub fn catalog_of(photos: [Photo]) -> Catalog {
   catalog
 }
 
-// A photo's id is the position of its verdict in `truth`.
-pub data Network { catalog: Catalog = Catalog.new(), truth: List<Verdict> = [] }
+// A photo's id is its position in `photos`, and that of its verdict in `truth`.
+pub data Network {
+  catalog: Catalog = Catalog.new(),
+  photos: List<Photo> = [],
+  truth: List<Verdict> = [],
+}
 
 // Adds photos that were labeled `predicted`, given as how many would get each verdict.
 pub fn Network.add(
@@ -32,7 +36,9 @@ pub fn Network.add(
 ) {
   for (count, verdict) in verdicts {
     for _ in 0..count {
-      @catalog.add(Photo { id: u64(@truth.size), site, lighting, predicted })
+      photo = Photo { id: u64(@photos.size), site, lighting, predicted }
+      @catalog.add(photo)
+      @photos.push(photo)
       @truth.push(verdict)
     }
   }
@@ -58,6 +64,12 @@ pub fn plan_of(
   check_in_full: [Label] = [],
 ) -> Plan {
   Plan { budget, pilot_per_group: pilot, minimum_per_group: minimum, seed, check_in_full }
+}
+
+// Returns a plan that checks so many quarters of the photos that its minimums leave.
+pub fn Network.plan_checking(self, quarters: Int, pilot: Size, minimum: Size, seed: u64) -> Plan {
+  needed = @catalog.members.values().sum(photos => min(photos.size, minimum))
+  plan_of(needed + (@photos.size - needed) * quarters / 4, pilot, minimum, seed)
 }
 
 pub fn Network.answer(self, edit survey: Survey, photos: [u64]) {

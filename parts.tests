@@ -1,3 +1,4 @@
+import ./batches { Batches, Recipe }
 import ./model { exactly, expect_ratio, photos_behind }
 import ./network { Network, deer, empty, fox, lynx, plan_of, unreadable }
 import ./photocheck { Survey, Unfinished }
@@ -232,12 +233,6 @@ test "an unfinished survey is refused before any other reason" {
   expect survey.compare(part, 0, pond, 1, :animal("wolf")) fails Unfinished { checks_left: 45 }
 }
 
-const labels: List<Label> = [:no_animal, :animal("deer"), :animal("lynx")]
-
-// With so few choices, groups usually share a site, a lighting or a label with others.
-type Pick = Int where 0 <= it <= 2
-data Batch { site: Pick, is_night: Bool, label: Pick, shown: Pick, more: Pick, blurred: Pick }
-type Batches = List<Batch> where 1 <= it.size <= 8
 type Quarters = Int where 0 <= it <= 4
 
 // Surveys the batches, and checks so many quarters of the photos that the minimums leave.
@@ -247,14 +242,8 @@ fn survey_of(
   seed: u64,
   blur: Verdict = unreadable,
 ) -> Survey {
-  var network = Network {}
-  for Batch { site, is_night, label, shown, more, blurred } in batches {
-    verdicts = [(1 + 6 * more, Verdict.shows(labels[shown])), (more, deer), (blurred, blur)]
-    network.add("{site}", labels[label], verdicts, if is_night { "night" } else { "day" })
-  }
-
-  needed = network.catalog.members.values().sum(photos => min(photos.size, 3))
-  network.finish(plan_of(needed + (network.truth.size - needed) * quarters / 4, 2, 3, seed))
+  network = Recipe { scale: 6, blur }.network(batches)
+  network.finish(network.plan_checking(quarters, 2, 3, seed))
 }
 
 // A part that lists the names of some of the report's groups, or has no list where none is chosen.

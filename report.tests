@@ -1,3 +1,4 @@
+import ./batches { Batches, Recipe }
 import ./model { exactly, expect_ratio, photos_behind }
 import ./network { Network, deer, empty, lynx, plan_of, unreadable }
 
@@ -149,22 +150,11 @@ test "a label's photos and accuracy come from all of its groups, each by its siz
   expect report.accuracy?.value == 450.0 / 800.0
 }
 
-// With so few choices, a label is usually predicted in several groups.
-type Pick = Int where 0 <= it <= 2
-type Batches = List<(Pick, Pick, Pick, Pick, Pick)> where 1 <= it.size <= 8
-
 test "every number in a report agrees with a plain model" (batches: Batches, seed: u64) {
-  labels: List<Label> = [:no_animal, :animal("deer"), :animal("lynx")]
-  var network = Network {}, predicted = List<Label>()
-  for (site, label, shown, more, blurred) in batches {
-    verdicts = [(1 + 4 * more, Verdict.shows(labels[shown])), (more, deer), (blurred, unreadable)]
-    network.add("{site}", labels[label], verdicts)
-    predicted.grow_to(network.truth.size, labels[label])
-  }
-
-  needed = network.catalog.members.values().sum(photos => min(photos.size, 3))
-  budget = needed + (predicted.size - needed) * each(0, 1, 3, 4) / 4
-  report = network.survey(plan_of(budget, 2, 3, seed))
+  recipe = Recipe { scale: 4 }
+  network = recipe.network(batches)
+  predicted = network.photos.map(photo => photo.predicted)
+  report = network.survey(network.plan_checking(each(0, 1, 3, 4), 2, 3, seed))
 
   readable = photos_behind(report, draw => draw.verdict != unreadable)
   right = photos_behind(report, draw => draw.verdict == :shows(predicted[Int(draw.photo)]))
@@ -172,7 +162,7 @@ test "every number in a report agrees with a plain model" (batches: Batches, see
   expect_ratio(report.accuracy, right, readable)
   expect (report.unreadable.corrected.value + readable - F64(predicted.size)).abs() < 1e-9
 
-  for label in labels {
+  for label in recipe.labels {
     row: LabelCount? = match label {
       :no_animal => report.no_animal
       :animal(name) => report.species.get(name)

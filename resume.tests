@@ -1,3 +1,4 @@
+import ./batches { Batch, Batches, Picks, Recipe }
 import ./catalog { Catalog, Label, Photo }
 import ./network { Network, catalog_of, checksum_of, deer, empty, lynx, plan_of }
 import ./photocheck { Survey }
@@ -86,25 +87,14 @@ test "an old record resumes with the draws and counts that it had" {
   expect report.species["lynx"].corrected.value == 300.0
 }
 
-// With so few choices, photos usually share a group, and names run together in the same ways.
-const names: List<Text> = ["", "a", "aa"]
-const labels: List<Label> = [:no_animal, :animal("a"), :animal("no animal")]
-type Pick = Int where 0 <= it <= 2
-data Batch { site: Pick, lighting: Pick, label: Pick, more: Pick }
-type Batches = List<Batch> where 1 <= it.size <= 4
-
-fn Batch.photo(self, id: u64) -> Photo {
-  Photo { id, site: names[@site], lighting: names[@lighting], predicted: labels[@label] }
+// These names run together in the same ways, and one species reads like no animal.
+const confusing = Recipe {
+  sites: ["", "a", "aa"],
+  lightings: ["", "a", "aa"],
+  labels: [:no_animal, :animal("a"), :animal("no animal")],
 }
 
-fn photos_of(batches: Batches) -> List<Photo> {
-  var photos = List<Photo>()
-  for batch in batches {
-    for _ in 0..1 + 4 * batch.more { photos.push(batch.photo(u64(photos.size))) }
-  }
-
-  photos
-}
+fn Batch.photo(self, id: u64) -> Photo { Photo { ..confusing.network([self]).photos[0], id } }
 
 // Returns a survey that has taken so many steps, each of which is a request or a verdict.
 fn after_steps(catalog: Catalog, plan: Plan, steps: Int) -> Survey {
@@ -120,13 +110,8 @@ fn after_steps(catalog: Catalog, plan: Plan, steps: Int) -> Survey {
   survey
 }
 
-// Checks about half of the photos that the minimums leave.
-fn plan_for(catalog: Catalog, seed: u64) -> Plan {
-  needed = catalog.members.values().sum(photos => min(photos.size, 2))
-  plan_of((needed + catalog.ids.size) / 2, 1, 2, seed)
-}
-
-type Steps = Int where 1 <= it <= 25
+// This is enough to finish checking half of the largest network.
+type Steps = Int where 1 <= it <= 55
 
 test "wherever a survey is saved, it resumes with its own photos and no others" (
   batches: Batches,
@@ -134,10 +119,9 @@ test "wherever a survey is saved, it resumes with its own photos and no others" 
   seed: u64,
   change: (u8, u8, Batch, u64),
 ) {
-  photos = photos_of(batches)
-  plan = plan_for(catalog_of(photos), seed)
-  survey = after_steps(catalog_of(photos), plan, steps)
-  saved = survey.save()
+  network = confusing.network(batches)
+  (photos, plan) = (network.photos, network.plan_checking(2, 1, 2, seed))
+  saved = after_steps(network.catalog, plan, steps).save()
 
   (one, other) = (photos[Int(change.0) % photos.size], photos[Int(change.1) % photos.size])
   (batch, new_id) = (change.2, max(change.3, u64(photos.size)))
@@ -191,8 +175,6 @@ test "a fingerprint stays what callers have stored" {
     == 4_357_838_118_085_068_987
 }
 
-type Picks = List<Pick> where it.size <= 3
-
 test "wherever a survey is saved, it resumes with its own plan and no other" (
   batches: Batches,
   steps: Steps,
@@ -200,11 +182,10 @@ test "wherever a survey is saved, it resumes with its own plan and no other" (
   picks: (Picks, Picks),
 ) {
   // Every label has a photo, and the budget has room for a list.
-  photos = photos_of(batches)
-  var catalog = catalog_of(photos)
-  for at, predicted in labels { catalog.add(Photo { ..deer_photo(100 + at), predicted }) }
+  var catalog = confusing.network(batches).catalog
+  for at, predicted in confusing.labels { catalog.add(Photo { ..deer_photo(100 + at), predicted }) }
   for id in 200..210 { catalog.add(deer_photo(id)) }
-  (listed, other_list) = (picks.0.map(pick => labels[pick]), picks.1.map(pick => labels[pick]))
+  (listed, other_list) = (confusing.labels_of(picks.0), confusing.labels_of(picks.1))
   plan = plan_of(catalog.ids.size - 2, 1, 3, seeds.0, listed)
   survey = after_steps(catalog, plan, steps)
 
