@@ -112,9 +112,6 @@ test "a listed label that no photo has is refused, whatever the budget, and give
   // Volunteers would see foxes, but none was predicted.
   plan = listing([:animal("wolf"), :animal("fox")], budget: budget)
   expect Survey.new(catalog, plan) fails :unknown_label(:animal("fox"))
-  saved = Survey.new(catalog, listing([])).save()
-  expect Survey.resume(catalog, plan, saved) fails :unknown_label(:animal("fox"))
-  expect Survey.resume_old_record(catalog, plan, []) fails :unknown_label(:animal("fox"))
 }
 
 test "no animal is refused if it was never predicted" {
@@ -134,23 +131,6 @@ test "of several unknown labels, the same one is given in any order" {
 
 test "having no photos is refused before any listed label" {
   expect Survey.new(Catalog.new(), listing([:animal("lynx")])) fails :no_photos
-}
-
-test "a survey that's saved halfway through its follow-up resumes with the same list" (seed: u64) {
-  network = with_rare_species()
-  plan = listing([:animal("lynx")], seed)
-  var survey = network.after_pilot(plan)
-  follow_up = survey.next_round() else panic("there's a follow-up")
-  half = follow_up.size / 2
-  network.answer(edit survey, follow_up[..half])
-
-  (saved, unlisted) = (survey.save(), listing([], seed))
-  expect Survey.resume(network.catalog, unlisted, saved) fails :other_plan
-  expect Survey.resume_old_record(network.catalog, unlisted, saved.draws) fails RecordMismatch {}
-
-  var resumed = Survey.resume(network.catalog, plan, saved)
-  network.answer(edit resumed, follow_up[half..])
-  expect resumed.report() == network.survey(plan)
 }
 
 test "any list and budget are either refused, or get every listed photo a verdict" (
@@ -211,7 +191,7 @@ fn figures(estimate: Estimate) -> List<F64> {
   [estimate.value, estimate.standard_error, estimate.low, estimate.high]
 }
 
-// The numbers in this test and the next come from the last version that couldn't list labels.
+// The numbers come from the last version that couldn't list labels.
 test "with nothing listed, the draws and the figures are what they always were" {
   report = with_rare_species().survey(plan_of(300, 3, 5, seed: 1))
 
@@ -225,28 +205,4 @@ test "with nothing listed, the draws and the figures are what they always were" 
     == [2016.0, 3.2539568672798427, 1976.0284299400282, 2055.131822117354]
   expect report.accuracy.map(accuracy => figures(accuracy))
     == [0.9882708063820612, 0.0027099439084392863, 0.9737007037351697, 0.9969430841573805]
-}
-
-test "a record from before labels could be listed resumes with nothing listed" {
-  // Each group's pilot and follow-up.
-  rounds: List<(List<u64>, List<u64>)> = [
-    ([2445, 2080, 2187], [1828, 2335, 1510, 1532, 2709, 1805, 1974, 1206, 1077, 2022, 2302]),
-    ([3047, 3053, 3042], [3045, 3059]),
-    ([3060, 3061], []),
-    ([3088, 3077, 3091], [3075, 3089]),
-    ([957, 931, 667], [949, 417, 213, 630, 892, 996]),
-    ([1023, 1034, 1003], [1033, 1008]),
-  ]
-
-  network = with_rare_species()
-  var saved = List<Draw>()
-  for group, (pilot, follow_up) in rounds {
-    for photo in pilot + follow_up {
-      round = if pilot.has(photo) { Round.pilot } else { Round.follow_up }
-      saved.push(Draw { photo, group, round, verdict: network.truth[Int(photo)] })
-    }
-  }
-
-  plan = plan_of(40, 3, 5, seed: 1)
-  expect Survey.resume_old_record(network.catalog, plan, saved).report() == network.survey(plan)
 }

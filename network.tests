@@ -44,6 +44,26 @@ pub fn Network.add(
   }
 }
 
+// Two groups of 1,000 photos. The first is all alike, and the second is mixed.
+pub fn clear_and_murky() -> Network {
+  var network = Network {}
+  network.add("clear", :animal("deer"), [(1000, deer)])
+  network.add("murky", :animal("deer"), [(250, deer), (250, lynx), (250, empty), (250, unreadable)])
+  network
+}
+
+// 403 photos. Only the pond's differ within a group, and it's always checked in full, so the counts
+// don't depend on the seed.
+pub fn three_sites() -> Network {
+  var network = Network {}
+  network.add("ridge", :animal("deer"), [(100, deer)])
+  network.add("ridge", :animal("deer"), [(60, fox)], lighting: "night")
+  network.add("marsh", :no_animal, [(200, empty)])
+  network.add("marsh", :animal("deer"), [(40, unreadable)], lighting: "night")
+  network.add("pond", :animal("lynx"), [(2, lynx), (1, fox)])
+  network
+}
+
 // 3,092 photos, of which 62 are labeled lynx and 30 wolf.
 pub fn with_rare_species() -> Network {
   var network = Network {}

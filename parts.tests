@@ -1,6 +1,6 @@
 import ./batches { Batches, Recipe }
 import ./model { exactly, expect_ratio, photos_behind }
-import ./network { Network, deer, empty, fox, lynx, plan_of, unreadable }
+import ./network { Network, deer, empty, fox, lynx, plan_of, three_sites, unreadable }
 import ./photocheck { Survey, Unfinished }
 import ./report { LabelCount, Report, UnreadableCount }
 import ./sampler { Draw, Verdict }
@@ -9,18 +9,6 @@ const ridge = Part { sites: ["ridge"] }
 const marsh = Part { sites: ["marsh"] }
 const pond = Part { sites: ["pond"] }
 const night = Part { lightings: ["night"] }
-
-// 403 photos. Only the pond's differ within a group, and it's always checked in full, so the counts
-// don't depend on the seed.
-fn three_sites() -> Network {
-  var network = Network {}
-  network.add("ridge", :animal("deer"), [(100, deer)])
-  network.add("ridge", :animal("deer"), [(60, fox)], lighting: "night")
-  network.add("marsh", :no_animal, [(200, empty)])
-  network.add("marsh", :animal("deer"), [(40, unreadable)], lighting: "night")
-  network.add("pond", :animal("lynx"), [(2, lynx), (1, fox)])
-  network
-}
 
 fn finished(seed: u64 = 1, budget: Size = 60) -> Survey {
   three_sites().finish(plan_of(budget, 3, 5, seed))
@@ -120,21 +108,6 @@ test "names are in order even if the first site doesn't have the first of them" 
     == [:lighting(""), :lighting("day"), :lighting("night")]
   expect survey.split(Part {}, :predicted).map(piece => piece.name)
     == [:predicted(:no_animal), :predicted(:animal("Yak")), :predicted(:animal("ant"))]
-}
-
-test "a survey that was saved and resumed gives the same parts" (seed: u64) {
-  survey = finished(seed)
-  resumed = Survey.resume(three_sites().catalog, plan_of(60, 3, 5, seed), survey.save())
-  site_lists: List<List<Text>> = [["ridge", "marsh", "ridge"], ["marsh"], ["pond"]]
-  for sites in site_lists {
-    expect resumed.report_on(Part { ..night, sites }) == survey.report_on(Part { ..night, sites })
-  }
-
-  for part in [Part {}, night, Part { ..night, sites: ["pond"] }] {
-    for attribute in Attribute.all {
-      expect resumed.split(part, attribute) == survey.split(part, attribute)
-    }
-  }
 }
 
 test "a comparison is of counts per unit of effort, and swapping the parts mirrors it" (seed: u64) {

@@ -1,12 +1,4 @@
-import ./network { Network, deer, empty, lynx, plan_of, unreadable }
-
-// Two groups of 1,000 photos. The first is all alike, and the second is mixed.
-fn clear_and_murky() -> Network {
-  var network = Network {}
-  network.add("clear", :animal("deer"), [(1000, deer)])
-  network.add("murky", :animal("deer"), [(250, deer), (250, lynx), (250, empty), (250, unreadable)])
-  network
-}
+import ./network { Network, clear_and_murky, deer, empty, lynx, plan_of, unreadable }
 
 test "the follow-up spends more where the pilot disagreed" {
   network = clear_and_murky()
@@ -122,59 +114,4 @@ test "there's no report until the last verdict is in" {
   }
 
   expect checks_left == 0 and survey.report().draws == survey.draws()
-}
-
-test "a survey that's resumed after every verdict ends as if it had never stopped" (seed: u64) {
-  network = clear_and_murky()
-  plan = plan_of(12, 3, 4, seed)
-  var survey = Survey.resume(network.catalog, plan, Survey.new(network.catalog, plan).save())
-  var requested = List<PhotoId>()
-  while survey.next_round() is some(photos) {
-    requested.extend(photos)
-    for photo in photos {
-      survey = Survey.resume(network.catalog, plan, survey.save())
-      survey.record(photo, network.truth[Int(photo)])
-    }
-
-    reversed = SavedSurvey { ..survey.save(), draws: survey.draws().reversed() }
-    survey = Survey.resume(network.catalog, plan, reversed)
-  }
-
-  expect requested.size == 12 and Set.of(requested).size == 12
-  expect survey.report() == network.survey(plan)
-}
-
-test "an old record resumes, wherever it was saved" (seed: u64) {
-  network = clear_and_murky()
-  plan = plan_of(12, 3, 4, seed)
-  var survey = Survey.resume_old_record(network.catalog, plan, [])
-  while survey.next_round() is some(photos) {
-    for photo in photos {
-      survey = Survey.resume_old_record(network.catalog, plan, survey.draws().reversed())
-      survey.record(photo, network.truth[Int(photo)])
-    }
-  }
-
-  expect survey.save() == network.finish(plan).save()
-}
-
-test "a record that's damaged, or from another survey, is refused" {
-  network = clear_and_murky()
-  plan = plan_of(12, 3, 4)
-  saved = network.survey(plan).draws
-  damaged = each(
-    saved[1..] + [],
-    saved[..11] + [],
-    saved + [saved[11]],
-    [Draw { ..saved[0], verdict: none }] + saved[1..],
-    [Draw { ..saved[0], group: 1 }] + saved[1..],
-    saved[..11] + [Draw { ..saved[11], photo: 5000 }],
-    saved[..10] + [Draw { ..saved[10], verdict: none }, Draw { ..saved[10], verdict: none }],
-    network.survey(plan_of(12, 3, 4, seed: 2)).draws,
-    network.survey(plan_of(13, 3, 4)).draws,
-  )
-
-  with_damage = SavedSurvey { ..network.finish(plan).save(), draws: damaged }
-  expect Survey.resume(network.catalog, plan, with_damage) fails :other_draws
-  expect Survey.resume_old_record(network.catalog, plan, damaged) fails RecordMismatch {}
 }

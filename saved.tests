@@ -1,11 +1,71 @@
 import ./batches { Batch, Batches, Picks, Recipe }
-import ./catalog { Catalog, Label, Photo }
-import ./network { Network, catalog_of, checksum_of, deer, empty, lynx, plan_of }
-import ./photocheck { Survey }
+import ./catalog { Catalog, Label, Photo, PhotoId }
+import ./network {
+  Network, catalog_of, checksum_of, clear_and_murky, deer, empty, lynx, plan_of, three_sites,
+  with_rare_species,
+}
+import ./parts { Attribute, Part }
+import ./photocheck { RecordMismatch, Survey }
 import ./plan { Plan, Refusal }
+import ./sampler { Round }
 
 fn deer_photo(id: Int) -> Photo {
   Photo { id: u64(id), site: "ridge", lighting: "day", predicted: :animal("deer") }
+}
+
+test "a survey that's resumed after every verdict ends as if it had never stopped" (seed: u64) {
+  network = clear_and_murky()
+  plan = plan_of(12, 3, 4, seed)
+  var survey = Survey.resume(network.catalog, plan, Survey.new(network.catalog, plan).save())
+  var requested = List<PhotoId>()
+  while survey.next_round() is some(photos) {
+    requested.extend(photos)
+    for photo in photos {
+      survey = Survey.resume(network.catalog, plan, survey.save())
+      survey.record(photo, network.truth[Int(photo)])
+    }
+
+    reversed = SavedSurvey { ..survey.save(), draws: survey.draws().reversed() }
+    survey = Survey.resume(network.catalog, plan, reversed)
+  }
+
+  expect requested.size == 12 and Set.of(requested).size == 12
+  expect survey.report() == network.survey(plan)
+}
+
+test "a survey that's saved halfway through its follow-up resumes with the same list" (seed: u64) {
+  network = with_rare_species()
+  plan = plan_of(300, 3, 5, seed, check_in_full: [:animal("lynx")])
+  var survey = network.after_pilot(plan)
+  follow_up = survey.next_round() else panic("there's a follow-up")
+  half = follow_up.size / 2
+  network.answer(edit survey, follow_up[..half])
+
+  (saved, unlisted) = (survey.save(), Plan { ..plan, check_in_full: [] })
+  expect Survey.resume(network.catalog, unlisted, saved) fails :other_plan
+  expect Survey.resume_old_record(network.catalog, unlisted, saved.draws) fails RecordMismatch {}
+
+  var resumed = Survey.resume(network.catalog, plan, saved)
+  network.answer(edit resumed, follow_up[half..])
+  expect resumed.report() == network.survey(plan)
+}
+
+test "a survey that was saved and resumed gives the same parts" (seed: u64) {
+  (network, plan) = (three_sites(), plan_of(60, 3, 5, seed))
+  survey = network.finish(plan)
+  resumed = Survey.resume(network.catalog, plan, survey.save())
+
+  night = Part { lightings: ["night"] }
+  site_lists: List<List<Text>> = [["ridge", "marsh", "ridge"], ["marsh"], ["pond"]]
+  for sites in site_lists {
+    expect resumed.report_on(Part { ..night, sites }) == survey.report_on(Part { ..night, sites })
+  }
+
+  for part in [Part {}, night, Part { ..night, sites: ["pond"] }] {
+    for attribute in Attribute.all {
+      expect resumed.split(part, attribute) == survey.split(part, attribute)
+    }
+  }
 }
 
 test "a survey is refused with other photos, and resumes with its own in any order" {
@@ -68,11 +128,54 @@ test "a survey is refused with another plan, and resumes with a label listed twi
   expect resumed.draws().count(draw => draw.photo >= 100_000 and draw.verdict == lynx) == 300
 }
 
+test "a plan that couldn't start a survey is refused for that, and not as another plan" {
+  catalog = with_rare_species().catalog
+  saved = Survey.new(catalog, plan_of(300, 3, 5)).save()
+  plan = Plan { ..saved.plan, check_in_full: [:animal("wolf"), :animal("fox")] }
+  expect Survey.resume(catalog, plan, saved) fails :unknown_label(:animal("fox"))
+  expect Survey.resume_old_record(catalog, plan, []) fails :unknown_label(:animal("fox"))
+}
+
 test "a survey that has lost a draw is refused for its draws" {
   network = with_rare_lynx()
   var saved = network.finish(lynx_plan).save()
   _ = saved.draws.remove(1000)
   expect Survey.resume(network.catalog, lynx_plan, saved) fails :other_draws
+}
+
+test "a record that's damaged, or from another survey, is refused" {
+  network = clear_and_murky()
+  plan = plan_of(12, 3, 4)
+  saved = network.survey(plan).draws
+  damaged = each(
+    saved[1..] + [],
+    saved[..11] + [],
+    saved + [saved[11]],
+    [Draw { ..saved[0], verdict: none }] + saved[1..],
+    [Draw { ..saved[0], group: 1 }] + saved[1..],
+    saved[..11] + [Draw { ..saved[11], photo: 5000 }],
+    saved[..10] + [Draw { ..saved[10], verdict: none }, Draw { ..saved[10], verdict: none }],
+    network.survey(plan_of(12, 3, 4, seed: 2)).draws,
+    network.survey(plan_of(13, 3, 4)).draws,
+  )
+
+  with_damage = SavedSurvey { ..network.finish(plan).save(), draws: damaged }
+  expect Survey.resume(network.catalog, plan, with_damage) fails :other_draws
+  expect Survey.resume_old_record(network.catalog, plan, damaged) fails RecordMismatch {}
+}
+
+test "an old record resumes, wherever it was saved" (seed: u64) {
+  network = clear_and_murky()
+  plan = plan_of(12, 3, 4, seed)
+  var survey = Survey.resume_old_record(network.catalog, plan, [])
+  while survey.next_round() is some(photos) {
+    for photo in photos {
+      survey = Survey.resume_old_record(network.catalog, plan, survey.draws().reversed())
+      survey.record(photo, network.truth[Int(photo)])
+    }
+  }
+
+  expect survey.save() == network.finish(plan).save()
 }
 
 test "an old record resumes with the draws and counts that it had" {
@@ -85,6 +188,31 @@ test "an old record resumes with the draws and counts that it had" {
   report = Survey.resume_old_record(network.catalog, lynx_plan, draws).report()
   expect report.draws == draws and report.no_animal.corrected.value == 100_000.0
   expect report.species["lynx"].corrected.value == 300.0
+}
+
+// The record comes from the last version that couldn't list labels.
+test "a record from before labels could be listed resumes with nothing listed" {
+  // Each group's pilot and follow-up.
+  rounds: List<(List<u64>, List<u64>)> = [
+    ([2445, 2080, 2187], [1828, 2335, 1510, 1532, 2709, 1805, 1974, 1206, 1077, 2022, 2302]),
+    ([3047, 3053, 3042], [3045, 3059]),
+    ([3060, 3061], []),
+    ([3088, 3077, 3091], [3075, 3089]),
+    ([957, 931, 667], [949, 417, 213, 630, 892, 996]),
+    ([1023, 1034, 1003], [1033, 1008]),
+  ]
+
+  network = with_rare_species()
+  var saved = List<Draw>()
+  for group, (pilot, follow_up) in rounds {
+    for photo in pilot + follow_up {
+      round = if pilot.has(photo) { Round.pilot } else { Round.follow_up }
+      saved.push(Draw { photo, group, round, verdict: network.truth[Int(photo)] })
+    }
+  }
+
+  plan = plan_of(40, 3, 5, seed: 1)
+  expect Survey.resume_old_record(network.catalog, plan, saved).report() == network.survey(plan)
 }
 
 // These names run together in the same ways, and one species reads like no animal.
