@@ -1,4 +1,6 @@
-import ./network { Network, clear_and_murky, deer, empty, lynx, plan_of, unreadable }
+import ./network {
+  Network, checksum_of, clear_and_murky, deer, empty, lynx, plan_of, unreadable, with_rare_species,
+}
 
 test "the follow-up spends more where the pilot disagreed" {
   network = clear_and_murky()
@@ -59,6 +61,26 @@ test "every bit of a seed counts" {
   network = clear_and_murky()
   seed = u64(1) << each(0..64)
   expect network.survey(plan_of(6, 2, 3, seed)).draws != network.survey(plan_of(6, 2, 3, 0)).draws
+}
+
+fn figures(estimate: Estimate) -> List<F64> {
+  [estimate.value, estimate.standard_error, estimate.low, estimate.high]
+}
+
+// The numbers come from the last version that couldn't list labels.
+test "with nothing listed, the draws and the figures are what they always were" {
+  report = with_rare_species().survey(plan_of(300, 3, 5, seed: 1))
+
+  expect checksum_of(report.draws) == 55_515_774
+  expect report.groups.map(group => (group.follow_up_checks, group.pilot_covers))
+    == [(181, 32), (2, 12), (0, 2), (4, 15), (91, 31), (5, 17)]
+
+  expect figures(report.species["lynx"].corrected)
+    == [35.733333333333334, 7.24101646029076, 9.0, 79.38383809331516]
+  expect figures(report.no_animal.corrected)
+    == [2016.0, 3.2539568672798427, 1976.0284299400282, 2055.131822117354]
+  expect report.accuracy.map(accuracy => figures(accuracy))
+    == [0.9882708063820612, 0.0027099439084392863, 0.9737007037351697, 0.9969430841573805]
 }
 
 test "an empty catalog is refused" {
