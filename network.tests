@@ -44,6 +44,13 @@ pub fn Network.add(
   }
 }
 
+// One group, whose photos are all rightly labeled deer.
+pub fn all_deer(photos: Int) -> Network {
+  var network = Network {}
+  network.add("ridge", :animal("deer"), [(photos, deer)])
+  network
+}
+
 // Two groups of 1,000 photos. The first is all alike, and the second is mixed.
 pub fn clear_and_murky() -> Network {
   var network = Network {}

@@ -1,5 +1,7 @@
+import ./catalog { DuplicatePhoto }
 import ./network {
-  Network, checksum_of, clear_and_murky, deer, empty, lynx, plan_of, unreadable, with_rare_species,
+  Network, all_deer, checksum_of, clear_and_murky, deer, empty, lynx, plan_of, unreadable,
+  with_rare_species,
 }
 
 test "the follow-up spends more where the pilot disagreed" {
@@ -136,4 +138,30 @@ test "there's no report until the last verdict is in" {
   }
 
   expect checks_left == 0 and survey.report().draws == survey.draws()
+}
+
+test "a photo or a budget that's refused says why" {
+  var catalog = all_deer(3).catalog
+  expect catalog.add(all_deer(3).photos[2]) fails DuplicatePhoto(duplicate)
+    and duplicate.text() == "photo 2 is already in the catalog"
+  expect Survey.new(catalog, plan_of(1, 1, 2)) fails Refusal(too_small)
+    and too_small.text() == "it takes 2 checks to give every group its minimum"
+  expect Survey.new(catalog, plan_of(4, 1, 2)) fails Refusal(too_large)
+    and too_large.text() == "the budget is more than the 3 photos that there are"
+}
+
+test "a round, a report or a verdict that's refused says why" {
+  (network, plan) = (all_deer(3), plan_of(3, 1, 2))
+  var survey = Survey.new(network.catalog, plan)
+  _ = survey.next_round()
+  expect survey.next_round() fails Unanswered(unanswered)
+    and unanswered.text() == "still waiting for 1 verdict"
+  expect survey.report() fails Unfinished(unfinished)
+    and unfinished.text() == "the survey has 3 checks to go"
+  expect survey.record(9, deer) fails BadVerdict(not_requested)
+    and not_requested.text() == "photo 9 wasn't requested"
+
+  survey = network.finish(plan)
+  expect survey.record(0, deer) fails BadVerdict(repeated)
+    and repeated.text() == "photo 0 already has a verdict"
 }

@@ -1,8 +1,8 @@
 import ./batches { Batch, Batches, Picks, Recipe }
 import ./catalog { Catalog, Label, Photo, PhotoId }
 import ./network {
-  Network, catalog_of, checksum_of, clear_and_murky, deer, empty, lynx, plan_of, three_sites,
-  with_rare_species,
+  Network, all_deer, catalog_of, checksum_of, clear_and_murky, deer, empty, lynx, plan_of,
+  three_sites, with_rare_species,
 }
 import ./parts { Attribute, Part }
 import ./photocheck { RecordMismatch, Survey }
@@ -12,6 +12,8 @@ import ./sampler { Round }
 fn deer_photo(id: Int) -> Photo {
   Photo { id: u64(id), site: "ridge", lighting: "day", predicted: :animal("deer") }
 }
+
+const deer_plan = plan_of(100, 10, 20, seed: 1)
 
 test "a survey that's resumed after every verdict ends as if it had never stopped" (seed: u64) {
   network = clear_and_murky()
@@ -50,6 +52,21 @@ test "a survey that's saved halfway through its follow-up resumes with the same 
   expect resumed.report() == network.survey(plan)
 }
 
+test "verdicts may be filled in to the saved draws" {
+  network = all_deer(3000)
+  var survey = Survey.new(network.catalog, deer_plan)
+  _ = survey.next_round()
+  var saved = survey.save()
+  expect saved.draws.size == 10
+  for edit draw in saved.draws { draw.verdict = deer }
+
+  var resumed = Survey.resume(network.catalog, deer_plan, saved)
+  follow_up = resumed.next_round() else panic("there's a follow-up")
+  expect follow_up.size == 90
+  network.answer(edit resumed, follow_up)
+  expect resumed.report() == network.survey(deer_plan)
+}
+
 test "a survey that was saved and resumed gives the same parts" (seed: u64) {
   (network, plan) = (three_sites(), plan_of(60, 3, 5, seed))
   survey = network.finish(plan)
@@ -69,9 +86,8 @@ test "a survey that was saved and resumed gives the same parts" (seed: u64) {
 }
 
 test "a survey is refused with other photos, and resumes with its own in any order" {
-  photos = List.filled_by(1000, deer_photo)
-  network = Network { catalog: catalog_of(photos), truth: List.filled(1000, deer) }
-  plan = plan_of(100, 10, 20, seed: 1)
+  (network, plan) = (all_deer(1000), deer_plan)
+  photos = network.photos
   saved = each(network.after_pilot(plan).save(), network.finish(plan).save())
 
   report = network.survey(plan)
@@ -141,6 +157,28 @@ test "a survey that has lost a draw is refused for its draws" {
   var saved = network.finish(lynx_plan).save()
   _ = saved.draws.remove(1000)
   expect Survey.resume(network.catalog, lynx_plan, saved) fails :other_draws
+}
+
+test "draws that are refused say why" {
+  (network, plan) = (all_deer(3), plan_of(3, 1, 2))
+  var saved = network.finish(plan).save()
+  _ = saved.draws.pop()
+
+  expect Survey.resume(network.catalog, plan, saved) fails Mismatch(mismatch)
+    and mismatch.text() == "the saved draws aren't the ones that these photos and this plan lead to"
+  expect Survey.resume_old_record(network.catalog, plan, saved.draws) fails RecordMismatch(reason)
+    and reason.text() == "the saved draws don't come from this catalog and plan"
+}
+
+test "a survey that has lost its whole follow-up resumes, and requests those photos again" {
+  network = all_deer(3000)
+  var survey = network.after_pilot(deer_plan)
+  follow_up = network.answer_all(edit survey)
+  var saved = survey.save()
+  saved.draws.retain(draw => draw.round is :pilot)
+
+  var resumed = Survey.resume(network.catalog, deer_plan, saved)
+  expect follow_up.size == 90 and resumed.next_round() == follow_up
 }
 
 test "a record that's damaged, or from another survey, is refused" {
@@ -301,6 +339,22 @@ test "a fingerprint stays what callers have stored" {
   photos = List.filled_by(3, deer_photo) + [Photo { ..deer_photo(9), predicted: :no_animal }]
   expect Survey.new(catalog_of(photos), plan_of(4, 1, 2)).save().fingerprint
     == 4_357_838_118_085_068_987
+}
+
+// A group's ids are hashed 1,024 at a time, so this test and the next take three batches.
+test "a large group's fingerprint stays what callers have stored" {
+  expect Survey.new(all_deer(3000).catalog, deer_plan).save().fingerprint
+    == 10_935_955_719_606_707_525
+}
+
+test "another id at the end of a large group is refused, though an old record can't tell" {
+  network = all_deer(3000)
+  saved = network.after_pilot(deer_plan).save()
+  expect saved.draws.all(draw => draw.photo != 2999)
+
+  other = catalog_of(network.photos[..2999] + [deer_photo(3000)])
+  expect Survey.resume(other, deer_plan, saved) fails :other_photos
+  expect Survey.resume_old_record(other, deer_plan, saved.draws).draws() == saved.draws
 }
 
 test "wherever a survey is saved, it resumes with its own plan and no other" (
