@@ -3,7 +3,7 @@ import ./model { exactly, expect_ratio, photos_behind }
 import ./network { Network, deer, empty, fox, lynx, plan_of, three_sites, unreadable }
 import ./photocheck { Survey, Unfinished }
 import ./report { LabelCount, Report, UnreadableCount }
-import ./sampler { Draw, Verdict }
+import ./sampler { Draw, Pool, Verdict }
 
 const ridge = Part { sites: ["ridge"] }
 const marsh = Part { sites: ["marsh"] }
@@ -402,14 +402,31 @@ test "parts add up to the whole, even if each site is divided in its own way" (
 
 type Effort = u64 where it > 0
 
-test "a comparison agrees with its parts' reports, for any efforts" (
-  batches: Batches,
-  quarters: Quarters,
-  seed: u64,
-  attribute: Attribute,
-  efforts: (Effort, Effort),
-) {
-  survey = survey_of(batches, quarters, seed)
+// Returns how much higher a part's count is than if its pilots had ceded no photos.
+fn lean_of(survey: Survey, part: Part, label: Label) -> F64 {
+  whole = survey.report()
+  own = whole.groups.filter(group => is_in(part, group.key))
+  if own.all(group => group.pilot_checks + group.follow_up_checks == group.photos) { return 0.0 }
+
+  pools = whole.groups.map(group => Pool { key: group.key, size: group.photos, undrawn: [] })
+  by_size_alone = survey.save().plan.follow_up_checks(pools, List.filled(pools.size, 1.0))
+
+  var lean = 0.0
+  for at, group in whole.groups {
+    due = group.photos * group.pilot_checks / (group.pilot_checks + by_size_alone[at])
+    if due == group.pilot_covers or not is_in(part, group.key) { continue }
+
+    hits = whole.draws.filter(draw => draw.group == at and draw.verdict == :shows(label))
+    in_pilot = F64(hits.count(draw => draw.round is :pilot)) / F64(group.pilot_checks)
+    later = F64(hits.count(draw => draw.round is :follow_up)) / F64(group.follow_up_checks)
+    lean += F64(due - group.pilot_covers) * (later - in_pilot)
+  }
+
+  lean
+}
+
+// Compares each part of a split with the next, for every label.
+fn expect_comparisons_agree(survey: Survey, attribute: Attribute, efforts: (Effort, Effort)) {
   pieces = survey.split(Part {}, attribute)
   (first_effort, second_effort) = (F64(efforts.0), F64(efforts.1))
   for at in 1..pieces.size {
@@ -422,11 +439,20 @@ test "a comparison agrees with its parts' reports, for any efforts" (
       difference = survey.compare(first, efforts.0, second, efforts.1, label)
 
       expect difference.value == plus.value / first_effort - minus.value / second_effort
-      expect difference.standard_error
-        == (plus.standard_error / first_effort).hypot(minus.standard_error / second_effort)
       expect difference.low <= difference.value <= difference.high
       expect (difference.low == difference.high) == (unchecked.sum() == 0)
       expect survey.compare(second, efforts.1, first, efforts.0, label) == mirrored(difference)
+
+      // The parts' errors add as squares, except that their leans cancel as far as they're alike.
+      as_squares = (plus.standard_error / first_effort).hypot(minus.standard_error / second_effort)
+      first_lean = lean_of(survey, first, label) / first_effort
+      second_lean = lean_of(survey, second, label) / second_effort
+      if first_lean == 0.0 and second_lean == 0.0 {
+        expect difference.standard_error == as_squares
+      } else {
+        squared = as_squares.powi(2) - 2.0 * first_lean * second_lean
+        expect (difference.standard_error.powi(2) - squared).abs() <= 1e-12 * as_squares.powi(2)
+      }
 
       least = F64(first_row.confirmed) / first_effort
         - F64(second_row.confirmed + unchecked[1]) / second_effort
@@ -439,4 +465,41 @@ test "a comparison agrees with its parts' reports, for any efforts" (
       expect is_pried_open or (least <= difference.low and difference.high <= most)
     }
   }
+}
+
+test "a comparison agrees with its parts' reports, for any efforts" (
+  batches: Batches,
+  quarters: Quarters,
+  seed: u64,
+  attribute: Attribute,
+  efforts: (Effort, Effort),
+) {
+  expect_comparisons_agree(survey_of(batches, quarters, seed), attribute, efforts)
+}
+
+test "two parts' leans cancel in the standard error of their difference" {
+  // Each of the last 20 sites has one fox.
+  sites = List.filled_by(100, site => site.zero_pad(6))
+  var network = Network {}
+  for at, site in sites {
+    network.add(site, :animal("deer"), [(7, deer), (1, if at < 80 { deer } else { fox })])
+  }
+
+  survey = network.finish(plan_of(620, 3, 4, seed: 1))
+  (first, second) = (Part { sites: copy sites[80..90] }, Part { sites: copy sites[90..] })
+  foxes = [
+    survey.report_on(first).species["fox"].corrected,
+    survey.report_on(second).species["fox"].corrected,
+    survey.compare(first, 1, second, 1, :animal("fox")),
+  ]
+
+  expect foxes.map(estimate => estimate.value.to_fixed(4)) == ["6.6667", "8.0000", "-1.3333"]
+  expect foxes.map(estimate => estimate.standard_error.to_fixed(4))
+    == ["1.9777", "2.1499", "2.2311"]
+  for part in [first, second] {
+    expect (lean_of(survey, part, :animal("fox")) + 4.0 / 3.0).abs() < 1e-9
+  }
+
+  // Generated networks seldom have two parts that lean.
+  expect_comparisons_agree(survey, :site, (2, 3))
 }
