@@ -1,21 +1,15 @@
+mod common;
+
 use camera_traps::{finish_survey, network, network::animal};
+use common::{catalog_of, photos, PLAN};
 use std::{fmt::Debug, thread};
 use stet_photocheck::stet::Error;
 use stet_photocheck::{
-    Attribute, BadComparison, BadPart, Catalog, Label, Name, Part, Plan, Survey,
-    SurveyCompareFailure,
-};
-
-const PLAN: Plan = Plan {
-    budget: 3000,
-    pilot_per_group: 4,
-    minimum_per_group: 6,
-    seed: 7,
-    check_in_full: Vec::new(),
+    Attribute, BadComparison, BadPart, Label, Name, Part, Plan, Survey, SurveyCompareFailure,
 };
 
 fn finished() -> Survey {
-    finish_survey((0..50_000).map(network::photo), &PLAN, network::verdict).unwrap()
+    finish_survey(photos(), &PLAN, network::verdict).unwrap()
 }
 
 fn sites(names: &[&str]) -> Part {
@@ -84,9 +78,7 @@ fn a_caller_can_tell_each_refusal_apart_and_the_survey_stays_usable() {
 
 #[test]
 fn an_unfinished_survey_is_refused_before_an_empty_list_or_an_effort_of_zero() {
-    let mut catalog = Catalog::new().unwrap();
-    (0..50_000).for_each(|id| catalog.add(&network::photo(id)).unwrap());
-    let survey = Survey::new(&catalog, &PLAN).unwrap();
+    let survey = Survey::new(&catalog_of(photos()), &PLAN).unwrap();
 
     let reason = refusal(survey.compare(&sites(&[]), 0, &sites(&[]), 0, &Label::NoAnimal));
     assert!(matches!(reason, SurveyCompareFailure::Unfinished(left) if left.checks_left == 3000));

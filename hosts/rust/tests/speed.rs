@@ -1,22 +1,21 @@
 //! Large surveys, where time that grows with one size times another would come to minutes.
 
+mod common;
+
 use camera_traps::{finish_survey, network::animal};
+use common::catalog_of;
 use std::time::{Duration, Instant};
-use stet_photocheck::{Attribute, Catalog, Part, Photo, Plan, Survey, Verdict};
+use stet_photocheck::{Attribute, Part, Photo, Plan, Survey, Verdict};
 
 #[test]
 fn a_million_checks_in_twenty_thousand_groups_take_seconds() {
     let species = |id: u64| animal(&format!("species {}", id % 50));
-    let mut catalog = Catalog::new().unwrap();
-    for id in 0..1_200_000 {
-        let photo = Photo {
-            id,
-            site: format!("site {}", id / 50 % 400),
-            lighting: "day".into(),
-            predicted: species(id),
-        };
-        catalog.add(&photo).unwrap();
-    }
+    let catalog = catalog_of((0..1_200_000).map(|id| Photo {
+        id,
+        site: format!("site {}", id / 50 % 400),
+        lighting: "day".into(),
+        predicted: species(id),
+    }));
 
     let plan = Plan {
         budget: 1_000_000,

@@ -1,28 +1,13 @@
+mod common;
+
 use camera_traps::{network, run_survey};
+use common::{catalog_of, photos, PLAN};
 use std::{collections::HashSet, sync::Mutex, thread};
 use stet_photocheck::stet::{Error, ErrorKind};
 use stet_photocheck::{
     BadVerdict, Catalog, Label, Mismatch, Photo, Plan, Refusal, SavedSurvey, Survey,
     SurveyResumeFailure, Verdict,
 };
-
-const PLAN: Plan = Plan {
-    budget: 3000,
-    pilot_per_group: 4,
-    minimum_per_group: 6,
-    seed: 7,
-    check_in_full: Vec::new(),
-};
-
-fn photos() -> impl DoubleEndedIterator<Item = Photo> {
-    (0..50_000).map(network::photo)
-}
-
-fn catalog_of(photos: impl Iterator<Item = Photo>) -> Catalog {
-    let mut catalog = Catalog::new().unwrap();
-    photos.for_each(|photo| catalog.add(&photo).unwrap());
-    catalog
-}
 
 #[test]
 fn volunteers_are_asked_for_exactly_the_budget_and_never_twice() {
