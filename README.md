@@ -253,8 +253,8 @@ a full check, where they become exact.
 - **A count can lean.** If a follow-up has more photos than its share of the group, the pilot cedes
   some of its own share to make room (NOTES.md). Rare verdicts are undercounted, and more groups
   don't average that out. With 90% checked in groups of 50, a species in a tenth of the photos came
-  out about 1% low. The worst that a search found was about 11% low, for a species with one photo
-  in a group of nine, with 82% checked and a pilot of four. The intervals and standard errors allow
+  out about 1% low. The worst that's known is about 12% low, for a species with one photo in a
+  group of eight, with 78% checked and a pilot of three. The intervals and standard errors allow
   for the lean. In a report, only a group whose `pilot_covers` and `follow_up_checks` add up to its
   `photos` can have ceded any, and one with a listed label never has.
 - **A standard error can be on the wide side.** One survey can't always tell a lean from luck, or

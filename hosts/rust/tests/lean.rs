@@ -58,8 +58,8 @@ fn a_species_with_one_photo_in_a_group_leans_by_under_ten_percent() {
     assert!(outcome.extra_width == 0.0, "{outcome:?}");
 }
 
-/// This is the largest lean that a search found. Each pilot that finds its fox cedes one photo,
-/// which on average loses a ninth of a fox from each group that has one.
+/// Each pilot that finds its fox cedes one photo, which on average loses a ninth of a fox from each
+/// group that has one.
 #[test]
 fn in_groups_of_nine_a_rare_species_leans_by_a_ninth() {
     let network = Network::new(&[(80, 9, 0), (20, 8, 1)]);
@@ -69,6 +69,16 @@ fn in_groups_of_nine_a_rare_species_leans_by_a_ninth() {
 
     // The allowance for the lean is a quarter of a fox for each of at most 20 ceded photos.
     assert!(outcome.extra_width <= 5.0, "{outcome:?}");
+}
+
+/// This is the largest lean that's known, and there may be larger ones.
+#[test]
+fn in_groups_of_eight_a_rare_species_leans_by_twelve_percent() {
+    let network = Network::new(&[(80, 8, 0), (20, 7, 1)]);
+    let outcome = count_foxes(&network, plan_of(620, 3), 5000);
+    let mean_count = 20.0 * (1.0 + outcome.lean / 100.0);
+    assert_eq!(format!("{mean_count:.2}"), "17.60");
+    assert!(outcome.holding_truth >= 95, "{outcome:?}");
 }
 
 /// The count can only be off by a few whole photos, which a normal distribution fits badly.
