@@ -327,8 +327,8 @@ These limits apply to all of the rules:
 - Draws are evenly random, and the follow-up goes by size and variability.
 - A list leaves the pilot's photos as they were, and its order and repeats change nothing. The other
   groups are sampled and weighted as if the listed photos and their checks weren't there. With
-  nothing listed, one survey's draws and figures are compared with those from before plans had a
-  list, and a record from then resumes.
+  nothing listed, one survey's draws and values are compared with those from before plans had a
+  list, and a record from then resumes. Standard errors and intervals can differ between versions.
 - The corrected counts add up to the number of photos, and are exact if every photo is checked.
   Every count and accuracy agrees with a plain model that works from the record.
 - While a photo is unchecked, a count's interval holds at least two whole numbers.

@@ -69,8 +69,9 @@ fn figures(estimate: Estimate) -> List<F64> {
   [estimate.value, estimate.standard_error, estimate.low, estimate.high]
 }
 
-// The numbers come from the last version that couldn't list labels.
-test "with nothing listed, the draws and the figures are what they always were" {
+// The draws and values must never change (rule 10). Standard errors and intervals may, and other
+// surveys' have, so those are pinned only to catch a change that wasn't meant.
+test "one survey with nothing listed keeps its draws and figures" {
   report = with_rare_species().survey(plan_of(300, 3, 5, seed: 1))
 
   expect checksum_of(report.draws) == 55_515_774

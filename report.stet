@@ -170,14 +170,14 @@ proof fn count_is_of_record(count: LabelCount, label: Label, samples: [Sample], 
   confirmed_in_record(samples, draws, :shows(label))
 }
 
-// True if the pilot's due comes from the `planned` follow-up, and it ceded only what the real one
-// needed.
-spec fn Sample.cedes_only_for_room(self, planned: Int) -> Bool {
+// True if the pilot's due comes from the follow-up that its group would get by size alone, and it
+// ceded only what the real one needed.
+spec fn Sample.cedes_only_for_room(self, by_size_alone: Int) -> Bool {
   (photos, pilot, follow_up) = (@group.photos, @group.pilot_checks, @group.follow_up_checks)
   due = @group.pilot_covers + @ceded
-  due * (pilot + planned) <= photos * pilot < (due + 1) * (pilot + planned)
+  due * (pilot + by_size_alone) <= photos * pilot < (due + 1) * (pilot + by_size_alone)
     and (@ceded == 0 or @group.pilot_covers + follow_up == photos)
-    and @ceded <= max(follow_up - planned, 0)
+    and @ceded <= max(follow_up - by_size_alone, 0)
 }
 
 // Reports on a sampler that has the verdicts of both rounds of `plan`.
@@ -260,8 +260,9 @@ pub fn samples_of(plan: Plan, sampler: Sampler) -> List<Sample> {
       and sample.group.follow_up_checks == sample.follow_up.size
   }
 
-  spec planned = plan.follow_up_checks(sampler.pools, List.filled(sampler.pools.size, 1.0))
-  claim every at, sample in result { sample.cedes_only_for_room(planned[at]) }
+  spec follow_ups_by_size =
+    plan.follow_up_checks(sampler.pools, List.filled(sampler.pools.size, 1.0))
+  claim every at, sample in result { sample.cedes_only_for_room(follow_ups_by_size[at]) }
 
   (pilots, follow_ups) = (sampler.verdicts(:pilot), sampler.verdicts(:follow_up))
 
@@ -296,11 +297,11 @@ fn pilot_share(size: Size, pilot: Size, by_size_alone: Size, follow_up: Size) ->
 
   spec covers = result.0
   spec ceded = result.1
-  spec planned = pilot + by_size_alone
+  spec both_rounds = pilot + by_size_alone
 
   // Each round stands for at least its own photos, and the due doesn't depend on the follow-up.
   claim pilot <= covers <= size - follow_up
-  claim (covers + ceded) * planned <= size * pilot < (covers + ceded + 1) * planned
+  claim (covers + ceded) * both_rounds <= size * pilot < (covers + ceded + 1) * both_rounds
 
   // **The exception to rule 6 is bounded.** A pilot cedes photos only when the follow-up is left
   // standing for just its own, and never more than the checks that the verdicts added.
