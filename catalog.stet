@@ -9,6 +9,26 @@ pub type Species = Text where not it.is_blank(), "a species needs a name"
 // What a photo shows.
 pub type Label = no_animal | animal(Species)
 
+// How a label reads in a message or a split.
+pub fn Label.wording(self) -> Str {
+  match self {
+    :no_animal => "no animal"
+    :animal(species) => species
+  }
+}
+
+// The message that refuses a plan or a part for listing this label.
+pub fn Label.unknown_message(self) -> Text { "no photo has the predicted label \"{@wording()}\"" }
+
+// The text that labels are sorted and hashed by. No species has an empty name, so "no animal" comes
+// first. It must never change, since saved surveys' draws and fingerprints depend on it (rule 10).
+pub fn Label.stable_key(self) -> Str {
+  match self {
+    :no_animal => ""
+    :animal(species) => species
+  }
+}
+
 // A photo, and the label that it was given automatically.
 pub data Photo { id: PhotoId, site: Text, lighting: Text, predicted: Label }
 
@@ -129,14 +149,8 @@ pub fn Catalog.groups(self) -> List<PhotoGroup> {
     groups[at].photos.sort()
   }
 
-  groups.sort_by(group => (group.key.site[..], group.key.lighting[..], group.key.predicted.order()))
+  groups.sort_by(
+    group => (group.key.site[..], group.key.lighting[..], group.key.predicted.stable_key())
+  )
   groups
-}
-
-// A key to sort labels by. No species has an empty name, so "no animal" comes first.
-pub fn Label.order(self) -> Str {
-  match self {
-    :no_animal => ""
-    :animal(species) => species
-  }
 }

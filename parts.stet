@@ -69,8 +69,7 @@ Name is Shown {
   fn text(self) -> Text {
     match self {
       :site(text) | :lighting(text) => text
-      :predicted(:animal(species)) => species
-      :predicted(:no_animal) => "no animal"
+      :predicted(label) => label.wording()
     }
   }
 }
@@ -92,7 +91,7 @@ BadPart is Shown {
       :empty_list(:predicted) => "the list of predicted labels is empty"
       :unknown_name(:site(site)) => "no photo has the site \"{site}\""
       :unknown_name(:lighting(lighting)) => "no photo has the lighting \"{lighting}\""
-      :unknown_name(name) => "no photo has the predicted label \"{name.text()}\""
+      :unknown_name(:predicted(label)) => label.unknown_message()
     }
   }
 }
@@ -186,7 +185,7 @@ proof fn only_narrows(part: Part, attribute: Attribute, key: GroupKey, samples: 
 fn Name.order(self) -> Str {
   match self {
     :site(text) | :lighting(text) => text
-    :predicted(label) => label.order()
+    :predicted(label) => label.stable_key()
   }
 }
 

@@ -196,6 +196,13 @@ test "no animal is refused as a predicted label if it was only seen" {
     .report_on(Part { predicted: [:no_animal] }) fails :unknown_name(:predicted(:no_animal))
 }
 
+test "a label reads the same as a name and in a refusal" {
+  (label, wording) = each((Label.no_animal, "no animal"), (Label.animal("fox"), "fox"))
+  expect Name.predicted(label).text() == wording
+  expect BadPart.unknown_name(:predicted(label)).text()
+    == "no photo has the predicted label \"{wording}\""
+}
+
 test "an unfinished survey is refused before any other reason" {
   // The pilot includes all of the pond's photos.
   survey = three_sites().after_pilot(plan_of(60, 3, 5))

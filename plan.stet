@@ -52,8 +52,7 @@ Refusal is Shown {
       :no_photos => "there are no photos to check"
       :budget_too_small(needed) => "it takes {needed} checks to give every group its minimum"
       :budget_too_large(photos) => "the budget is more than the {photos} photos that there are"
-      :unknown_label(:animal(species)) => "no photo has the predicted label \"{species}\""
-      :unknown_label(:no_animal) => "no photo has the predicted label \"no animal\""
+      :unknown_label(label) => label.unknown_message()
     }
   }
 }
@@ -99,7 +98,7 @@ pub fn Plan.check(self, pools: [Pool]) fails Refusal {
   // since mending it changes how many checks are needed.
   predicted = Set.of(pools.map(pool => pool.key.predicted))
   unknown = @check_in_full.filter(label => not predicted.has(label))
-  if unknown.min_by(label => label.order()) is some(label) { fail :unknown_label(label) }
+  if unknown.min_by(label => label.stable_key()) is some(label) { fail :unknown_label(label) }
 
   needed = @minimums(pools).sum()
   if @budget < needed { fail :budget_too_small(needed) }

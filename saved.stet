@@ -38,7 +38,7 @@ pub fn fingerprint_of(pools: [Pool]) -> u64 {
   var hash = xxh.Xxh64.new(), bytes = List<u8>()
   for Pool { key, undrawn, .. } in pools {
     // Each name and list has its size first, so that it can't run into the next.
-    for name in [key.site[..], key.lighting[..], key.predicted.order()] {
+    for name in [key.site[..], key.lighting[..], key.predicted.stable_key()] {
       hash.add(u64(name.size).le_bytes())
       hash.add(name)
     }
