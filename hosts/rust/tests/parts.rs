@@ -5,7 +5,7 @@ use common::{catalog_of, photos, PLAN};
 use std::{fmt::Debug, thread};
 use stet_photocheck::stet::Error;
 use stet_photocheck::{
-    Attribute, BadComparison, BadPart, Label, Name, Part, Plan, Survey, SurveyCompareFailure,
+    Attribute, BadComparison, BadPart, Label, Name, Part, Survey, SurveyCompareFailure,
 };
 
 fn finished() -> Survey {
