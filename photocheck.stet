@@ -9,15 +9,17 @@ import ./catalog { Catalog, GroupKey, Label, PhotoId, Species }
 import ./estimate { Estimate }
 import ./parts { Attribute, BadComparison, BadPart, NamedPart, Part, names_once }
 import ./plan { Plan, Refusal, pilot_leaves_enough, variability }
+import ./record_proofs {
+  has_totals_of, species_match_record, totals_match_record, was_predicted_or_seen,
+}
 import ./report {
   PartReport, Report, Sample, are_of_pools, has_species, have_verdicts_of, keys_of, samples_of,
-  species_match_record, summarize, was_predicted_or_seen,
+  summarize,
 }
 import ./sampler {
   BadVerdict, Draw, Round, Sampler, Verdict, adds_draws, answered_in, drawn_from, piloted,
 }
 import ./saved { Mismatch, SavedSurvey, fingerprint_of }
-import ./totals { has_totals_of, totals_match_record }
 
 // The last round that was requested.
 type Stage = not_started | pilot | follow_up

@@ -3,6 +3,9 @@
 import ./catalog { GroupKey, Label, Species }
 import ./estimate { Estimate, Peers, Stratum, Tally, estimate_count, estimate_share, peers_of }
 import ./plan { Plan }
+import ./record_proofs {
+  confirmed_in_record, count_is_of_record, species_match_record, was_predicted_or_seen,
+}
 import ./sampler { Draw, Pool, Sampler, Verdict, answered_in, are_verdicts_in }
 
 // What a survey found. The corrected counts of the species, of `no_animal` and of `unreadable` add
@@ -115,59 +118,6 @@ pub spec fn PartReport.is_total_of(self, samples: [Sample]) -> Bool {
 
 pub spec fn LabelCount.is_total_of(self, label: Label, samples: [Sample]) -> Bool {
   @predicted == predicted_in(samples, label) and @confirmed == confirmed_in(samples, :shows(label))
-}
-
-// Counting some of the draws group by group is the same as counting them in the whole record.
-pub proof fn count_by_group(
-  samples: [Sample],
-  count: fn(Sample) -> Int,
-  draws: [Draw],
-  is_counted: fn(Draw) -> Bool,
-) {
-  require every draw in draws { draw.group < samples.size }
-  require every at, sample in samples {
-    count(sample) == draws.count(draw => draw.group == at and is_counted(draw))
-  }
-
-  claim samples.sum(count) == draws.count(is_counted)
-
-  prove every done in 0..=samples.size {
-    samples[..done].sum(count) == draws.count(draw => draw.group < done and is_counted(draw))
-  }
-}
-
-// True if a group was labeled as the species, or a volunteer saw it.
-pub spec fn was_predicted_or_seen(name: Species, pools: [Pool], draws: [Draw]) -> Bool {
-  pools.any(pool => pool.key.predicted == :animal(name))
-    or draws.any(draw => draw.verdict == :shows(:animal(name)))
-}
-
-pub proof fn species_match_record(samples: [Sample], pools: [Pool], draws: [Draw]) {
-  require are_of_pools(samples, pools), have_verdicts_of(samples, draws)
-  claim every name: Species {
-    has_species(samples, name) == was_predicted_or_seen(name, pools, draws)
-  } by {
-    confirmed_in_record(samples, draws, :shows(:animal(name)))
-  }
-}
-
-proof fn confirmed_in_record(samples: [Sample], draws: [Draw], verdict: Verdict) {
-  require have_verdicts_of(samples, draws)
-  claim confirmed_in(samples, verdict) == draws.count(draw => draw.verdict == verdict)
-
-  count_by_group(
-    samples,
-    sample => sample.confirms(verdict),
-    draws,
-    draw => draw.verdict == verdict,
-  )
-}
-
-proof fn count_is_of_record(count: LabelCount, label: Label, samples: [Sample], draws: [Draw]) {
-  require have_verdicts_of(samples, draws), count.is_total_of(label, samples)
-  claim count.is_of(label, samples.map(sample => sample.group), draws)
-
-  confirmed_in_record(samples, draws, :shows(label))
 }
 
 // True if the pilot's due comes from the follow-up that its group would get by size alone, and it

@@ -1,12 +1,66 @@
-// Says what a part's exact numbers have to be, from the survey's groups and its record of draws.
-// All of this is for proofs, and none of it is built.
+// Proves that the exact numbers that are added up from the samples are those of the survey's groups
+// and its record of draws: first for the whole report, and then for a part. None of this is built.
 
-import ./catalog { Label }
+import ./catalog { Label, Species }
 import ./parts { Part }
 import ./report {
-  PartReport, Sample, are_of_pools, confirmed_in, count_by_group, have_verdicts_of, predicted_in,
+  LabelCount, PartReport, Sample, are_of_pools, confirmed_in, has_species, have_verdicts_of,
+  predicted_in,
 }
 import ./sampler { Draw, Pool, Verdict }
+
+// True if a group was labeled as the species, or a volunteer saw it.
+pub spec fn was_predicted_or_seen(name: Species, pools: [Pool], draws: [Draw]) -> Bool {
+  pools.any(pool => pool.key.predicted == :animal(name))
+    or draws.any(draw => draw.verdict == :shows(:animal(name)))
+}
+
+pub proof fn species_match_record(samples: [Sample], pools: [Pool], draws: [Draw]) {
+  require are_of_pools(samples, pools), have_verdicts_of(samples, draws)
+  claim every name: Species {
+    has_species(samples, name) == was_predicted_or_seen(name, pools, draws)
+  } by {
+    confirmed_in_record(samples, draws, :shows(:animal(name)))
+  }
+}
+
+pub proof fn confirmed_in_record(samples: [Sample], draws: [Draw], verdict: Verdict) {
+  require have_verdicts_of(samples, draws)
+  claim confirmed_in(samples, verdict) == draws.count(draw => draw.verdict == verdict)
+
+  count_by_group(
+    samples,
+    sample => sample.confirms(verdict),
+    draws,
+    draw => draw.verdict == verdict,
+  )
+}
+
+pub proof fn count_is_of_record(count: LabelCount, label: Label, samples: [Sample], draws: [Draw]) {
+  require have_verdicts_of(samples, draws), count.is_total_of(label, samples)
+  claim count.is_of(label, samples.map(sample => sample.group), draws)
+
+  confirmed_in_record(samples, draws, :shows(label))
+}
+
+// Counting some of the draws group by group is the same as counting them in the whole record.
+proof fn count_by_group(
+  samples: [Sample],
+  count: fn(Sample) -> Int,
+  draws: [Draw],
+  is_counted: fn(Draw) -> Bool,
+) {
+  require every draw in draws { draw.group < samples.size }
+  require every at, sample in samples {
+    count(sample) == draws.count(draw => draw.group == at and is_counted(draw))
+  }
+
+  claim samples.sum(count) == draws.count(is_counted)
+
+  prove every done in 0..=samples.size {
+    samples[..done].sum(count) == draws.count(draw => draw.group < done and is_counted(draw))
+  }
+}
 
 // True if the exact numbers are those of the part's own groups, and of the draws from them.
 pub spec fn has_totals_of(found: PartReport, part: Part, pools: [Pool], draws: [Draw]) -> Bool {
