@@ -3,7 +3,8 @@
 
 import ./catalog { GroupKey, Label, Species }
 import ./estimate { Estimate, estimate_difference, estimate_rate }
-import ./report { PartReport, Sample, has_species, keys_of, species_in, strata_of, summarize_part }
+import ./report { PartReport, species_in, strata_of, summarize_part }
+import ./weighting { Sample, has_species, keys_of }
 
 // The photos that match all three lists. A list that's none matches every photo, and a name that's
 // listed twice counts once. Names are compared exactly.

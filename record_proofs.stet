@@ -3,11 +3,11 @@
 
 import ./catalog { Label, Species }
 import ./parts { Part }
-import ./report {
-  LabelCount, PartReport, Sample, are_of_pools, confirmed_in, has_species, have_verdicts_of,
-  predicted_in,
-}
+import ./report { LabelCount, PartReport }
 import ./sampler { Draw, Pool, Verdict }
+import ./weighting {
+  Sample, are_of_pools, confirmed_in, has_species, have_verdicts_of, predicted_in,
+}
 
 // True if a group was labeled as the species, or a volunteer saw it.
 pub spec fn was_predicted_or_seen(name: Species, pools: [Pool], draws: [Draw]) -> Bool {

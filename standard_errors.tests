@@ -8,8 +8,9 @@ import ./catalog { GroupKey }
 import ./estimate { peers_of }
 import ./network { deer, empty, fox, unreadable }
 import ./plan { variability }
-import ./report { GroupReport, PartReport, Sample, summarize_part }
+import ./report { GroupReport, PartReport, summarize_part }
 import ./sampler { Verdict }
+import ./weighting { Sample }
 
 // The photos are labeled deer, so two of these are wrong in different ways.
 const verdicts: List<Verdict> = [deer, fox, empty, unreadable]
