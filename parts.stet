@@ -3,7 +3,8 @@
 
 import ./catalog { GroupKey, Label, Species }
 import ./estimate { Estimate, estimate_difference, estimate_rate }
-import ./report { PartReport, species_in, strata_of, summarize_part }
+import ./report { PartReport }
+import ./summary { is_total_of, species_in, strata_of, summarize_part }
 import ./weighting { Sample, has_species, keys_of }
 
 // The photos that match all three lists. A list that's none matches every photo, and a name that's
@@ -118,7 +119,7 @@ BadComparison is Shown {
 // Reports on a part of the network whose groups have these `samples`.
 pub fn report_on(part: Part, samples: [Sample]) -> PartReport fails BadPart {
   claim succeeds == part.is_known(keys_of(samples))
-  claim if succeeds { result.is_total_of(part.own(samples)) }
+  claim if succeeds { is_total_of(result, part.own(samples)) }
   claim if succeeds {
     every name: Species { result.species.has(name) == has_species(samples, name) }
   }
@@ -132,7 +133,9 @@ pub fn split(part: Part, attribute: Attribute, samples: [Sample]) -> List<NamedP
   claim succeeds == part.is_known(keys_of(samples))
   claim if succeeds { names_once(result, part, attribute, keys_of(samples)) }
   claim if succeeds {
-    every piece in result { piece.report.is_total_of(part.only(piece.name).own(samples)) }
+    every piece in result {
+      is_total_of(piece.report, part.only(piece.name).own(samples))
+    }
   }
 
   claim if succeeds {
@@ -158,7 +161,7 @@ pub fn split(part: Part, attribute: Attribute, samples: [Sample]) -> List<NamedP
 
   prove every name: Name { pieces.any(piece => piece.name == name) == by_name.has(name) }
   prove every piece in pieces {
-    by_name.has(piece.name) and piece.report.is_total_of(by_name[piece.name])
+    by_name.has(piece.name) and is_total_of(piece.report, by_name[piece.name])
   }
 
   prove every piece in pieces {

@@ -12,11 +12,12 @@ import ./plan { Plan, Refusal, pilot_leaves_enough, variability }
 import ./record_proofs {
   has_totals_of, species_match_record, totals_match_record, was_predicted_or_seen,
 }
-import ./report { PartReport, Report, summarize }
+import ./report { PartReport, Report }
 import ./sampler {
   BadVerdict, Draw, Round, Sampler, Verdict, adds_draws, answered_in, drawn_from, piloted,
 }
 import ./saved { Mismatch, SavedSurvey, fingerprint_of }
+import ./summary { summarize }
 import ./weighting { Sample, are_of_pools, has_species, have_verdicts_of, keys_of, samples_of }
 
 // The last round that was requested.

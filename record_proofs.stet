@@ -5,6 +5,7 @@ import ./catalog { Label, Species }
 import ./parts { Part }
 import ./report { LabelCount, PartReport }
 import ./sampler { Draw, Pool, Verdict }
+import ./summary { is_label_total_of, is_total_of }
 import ./weighting {
   Sample, are_of_pools, confirmed_in, has_species, have_verdicts_of, predicted_in,
 }
@@ -37,7 +38,7 @@ pub proof fn confirmed_in_record(samples: [Sample], draws: [Draw], verdict: Verd
 }
 
 pub proof fn count_is_of_record(count: LabelCount, label: Label, samples: [Sample], draws: [Draw]) {
-  require have_verdicts_of(samples, draws), count.is_total_of(label, samples)
+  require have_verdicts_of(samples, draws), is_label_total_of(count, label, samples)
   claim count.is_of(label, samples.map(sample => sample.group), draws)
 
   confirmed_in_record(samples, draws, :shows(label))
@@ -104,7 +105,7 @@ pub proof fn totals_match_record(
   draws: [Draw],
 ) {
   require are_of_pools(samples, pools), have_verdicts_of(samples, draws)
-  require found.is_total_of(part.own(samples))
+  require is_total_of(found, part.own(samples))
   claim has_totals_of(found, part, pools, draws)
 
   checks_match(part, samples, pools, draws)

@@ -8,8 +8,9 @@ import ./catalog { GroupKey }
 import ./estimate { peers_of }
 import ./network { deer, empty, fox, unreadable }
 import ./plan { variability }
-import ./report { GroupReport, PartReport, summarize_part }
+import ./report { GroupReport }
 import ./sampler { Verdict }
+import ./summary { summarize_part }
 import ./weighting { Sample }
 
 // The photos are labeled deer, so two of these are wrong in different ways.
