@@ -241,7 +241,7 @@ export fn Survey.draws(self) -> List<Draw> {
 export fn Survey.report(self) -> Report fails Unfinished {
   spec catalog = @sampler.catalog
 
-  claim succeeds == (@sampler.draws.count((_, draw) => draw.verdict is not none) == @plan.budget)
+  claim succeeds == @is_finished()
   claim if succeeds {
     result.draws == @draws() and result.draws.size == @plan.budget
   }
@@ -318,27 +318,8 @@ export fn Survey.report(self) -> Report fails Unfinished {
   }
 
   @check_finished()
-
-  prove @stage is :follow_up
-    or @sampler.pools.sum(pool => @plan.pilot_checks(pool.size)) == @plan.budget
-
-  // Without this step, the next takes a long search.
-  proof pilot_leaves_enough(@plan, @sampler.pools)
-  prove every group, pool in @sampler.pools {
-    drawn_from(@sampler.draws, group) >= @plan.minimum_of(pool)
-  }
-
-  prove @stage is not :not_started or @sampler.pools.is_empty()
-  prove @sampler.draws.values().all(draw => draw.verdict is not none)
-  prove every group, _ in @sampler.pools {
-    answered_in(@sampler.draws.values(), group, :pilot) == piloted(@sampler.draws, group)
-  }
-
-  prove every group, _ in @sampler.pools {
-    answered_in(@sampler.draws.values(), group, :follow_up)
-      == @sampler.draws.values().count(draw => draw.is_in(group, :follow_up))
-  }
-
+  proof has_every_minimum(self)
+  proof has_every_verdict(self)
   summarize(@plan, @sampler)
 }
 
@@ -445,4 +426,39 @@ fn Survey.samples(self) -> List<Sample> {
   samples = samples_of(@plan, @sampler)
   proof species_match_record(samples, @sampler.pools, draws)
   samples
+}
+
+// A finished survey has given every group its minimum, even if it never requested its follow-up.
+proof fn has_every_minimum(survey: Survey) {
+  spec plan = survey.plan
+  spec pools = survey.sampler.pools
+
+  require survey.is_finished()
+
+  claim every group, pool in pools {
+    drawn_from(survey.sampler.draws, group) >= plan.minimum_of(pool)
+  }
+
+  // Without a follow-up, the pilot took the whole budget, so no group can lack anything.
+  prove survey.stage is :follow_up or pools.sum(pool => plan.pilot_checks(pool.size)) == plan.budget
+  pilot_leaves_enough(plan, pools)
+}
+
+// A report counts verdicts, while a survey's claims count draws. Once it's finished, every group
+// has had its pilot and every draw has its verdict, so the two agree.
+proof fn has_every_verdict(survey: Survey) {
+  spec pools = survey.sampler.pools
+  spec draws = survey.sampler.draws.values()
+
+  require survey.is_finished()
+
+  claim survey.stage is not :not_started or pools.is_empty()
+  claim draws.all(draw => draw.verdict is not none)
+  claim every group, _ in pools {
+    answered_in(draws, group, :pilot) == piloted(survey.sampler.draws, group)
+  }
+
+  claim every group, _ in pools {
+    answered_in(draws, group, :follow_up) == draws.count(draw => draw.is_in(group, :follow_up))
+  }
 }
