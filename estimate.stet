@@ -20,18 +20,18 @@ pub data Estimate {
 // a share is taken of. Checks that are neither are `left_out`.
 pub data Tally { hits: Size, misses: Size, left_out: Size = 0 }
 
-const no_checks = Tally { hits: 0, misses: 0 }
-
-// The pilot's checks that a follow-up of just one check is compared with: those with another
-// verdict that's commoner than its own in both rounds together, or as common.
+// A follow-up of just one check has no spread of its own, so it's compared with its peers. Those
+// are the pilot's checks with another verdict that's commoner than its own in both rounds together,
+// or as common. A tally can't say which they are, since it lumps different verdicts together.
 pub data Peers<T> { commoner: T, as_common: T }
 
-pub fn peers_of<T: Key + Copy + Owned>(pilot: [T], follow_up: [T]) -> Peers<List<T>> {
-  var peers = Peers { commoner: List<T>(), as_common: List<T>() }
-  [lone] = follow_up else return peers
+// Returns none unless the follow-up is just one check.
+pub fn peers_of<T: Key + Copy + Owned>(pilot: [T], follow_up: [T]) -> Peers<List<T>>? {
+  [lone] = follow_up else return none
 
   others = pilot.filter(verdict => verdict != lone)
   own = 1 + pilot.size - others.size
+  var peers = Peers { commoner: List<T>(), as_common: List<T>() }
   for _, alike in others.group_by(verdict => verdict) {
     if alike.size > own { peers.commoner.extend(alike) }
     if alike.size == own { peers.as_common.extend(alike) }
@@ -43,19 +43,20 @@ pub fn peers_of<T: Key + Copy + Owned>(pilot: [T], follow_up: [T]) -> Peers<List
 // Both rounds in a group of `size` photos. The pilot stands for `pilot_covers` of them, and the
 // follow-up for the rest. Each round stands for at least its own photos, and only a group that the
 // pilot checked in full has no follow-up.
-//
-// `ceded` is how many more photos the pilot would stand for, if the follow-up had left room.
 pub data Stratum {
   size: Size,
   pilot_covers: Size,
   pilot: Tally,
   follow_up: Tally,
+  // How many more photos the pilot would stand for, if the follow-up had left room.
   ceded: Size = 0,
-  peers: Peers<Tally> = Peers { commoner: no_checks, as_common: no_checks },
+  // A follow-up of one check must have these, and no other may.
+  peers: Peers<Tally>? = none,
 }
   where 1 <= pilot.checks() <= pilot_covers <= size - follow_up.checks()
     and (follow_up.checks() >= 1 or pilot.checks() == size)
     and ceded <= follow_up.checks()
+    and (peers is not none) == (follow_up.checks() == 1)
 
 // 95% of a normal distribution is within this many standard deviations of its mean.
 const z = 1.96
@@ -307,14 +308,13 @@ fn Stratum.pilot_spread(self, share: F64) -> F64 {
 // draws, the pair counts in full in the one whose pilot agrees more, since that's the one that gets
 // the smaller follow-up. On average this is exact if the pilot had no say, and otherwise errs high.
 fn Stratum.follow_up_spread(self, share: F64) -> F64 {
-  if @follow_up.checks() >= 2 { return @follow_up.spread(share) }
+  peers = @peers else return @follow_up.spread(share)
 
   (lone, rest) = (@follow_up.mean(share), F64(@size - @pilot.checks()))
 
   // A left-out score lies between a hit's and a miss's, so pairs with it understate their spread.
-  for_left_out = F64(@peers.commoner.left_out) * lone.powi(2) / (rest - 1.0)
-  pairs =
-    @peers.commoner.squares_from(lone, share) + @peers.as_common.squares_from(lone, share) / 2.0
+  for_left_out = F64(peers.commoner.left_out) * lone.powi(2) / (rest - 1.0)
+  pairs = peers.commoner.squares_from(lone, share) + peers.as_common.squares_from(lone, share) / 2.0
   (pairs + for_left_out) / F64(@pilot.checks())
 }
 

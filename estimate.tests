@@ -2,6 +2,30 @@ fn is_near(actual: F64, expected: F64) -> Bool { (actual - expected).abs() < 1e-
 
 fn tally(hits: Size, misses: Size, left_out: Size = 0) -> Tally { Tally { hits, misses, left_out } }
 
+type Check = hit | miss | left_out
+
+fn Tally.list(self) -> List<Check> {
+  List.filled(@hits, Check.hit)
+    + List.filled(@misses, Check.miss)
+    + List.filled(@left_out, Check.left_out)
+}
+
+fn tally_of(checks: [Check]) -> Tally {
+  counts = Check.all.map(kind => checks.count(check => check == kind))
+  tally(counts[0], counts[1], counts[2])
+}
+
+// A group whose misses all have the same verdict, which settles any peers.
+fn stratum_of(size: Size, pilot_covers: Size, pilot: Tally, follow_up: Tally) -> Stratum {
+  if follow_up.checks() != 1 { return Stratum { size, pilot_covers, pilot, follow_up } }
+
+  peers = peers_of(pilot.list(), follow_up.list()).map(found => {
+    Peers { commoner: tally_of(found.commoner), as_common: tally_of(found.as_common) }
+  })
+
+  Stratum { size, pilot_covers, pilot, follow_up, peers }
+}
+
 test "each round is scaled up to the photos that it stands for" {
   strata = [
     Stratum { size: 1000, pilot_covers: 200, pilot: tally(1, 3), follow_up: tally(5, 5) },
@@ -30,7 +54,7 @@ test "what was never seen may still be there" {
 // One group, in which each check stands for `weight` photos.
 fn evenly(pilot: Tally, follow_up: Tally, weight: Size = 1000) -> Stratum {
   size = (pilot.checks() + follow_up.checks()) * weight
-  Stratum { size, pilot_covers: pilot.checks() * weight, pilot, follow_up }
+  stratum_of(size, pilot.checks() * weight, pilot, follow_up)
 }
 
 fn share_of(strata: [Stratum]) -> Estimate {
@@ -165,22 +189,6 @@ test "over all possible samples, a count and its variance are right on average" 
   expect is_near(mean, F64(hits)) and is_near(mean_variance, true_variance)
 }
 
-// Fills in the peers of a group that has only two verdicts, a hit and a miss.
-fn with_peers(stratum: Stratum) -> Stratum {
-  if stratum.follow_up.checks() != 1 { return stratum }
-
-  pilot = List.filled(stratum.pilot.hits, true) + List.filled(stratum.pilot.misses, false)
-  Peers { commoner, as_common } = peers_of(pilot, [stratum.follow_up.hits == 1])
-  Stratum {
-    ..stratum,
-    peers: Peers { commoner: tally_of(commoner), as_common: tally_of(as_common) },
-  }
-}
-
-fn tally_of(are_hits: [Bool]) -> Tally {
-  tally(are_hits.count(is_hit => is_hit), are_hits.count(is_hit => not is_hit))
-}
-
 type GroupSize = Int where 8 <= it <= 400
 type Small = Int where 1 <= it <= 50
 
@@ -203,7 +211,7 @@ test "over all possible samples, at least 95% of intervals hold the truth" (
           chance_of(in_pilot, checks, hits, size) * chance_of(later, later_checks, left, rest)
         (pilot, follow_up) =
           (tally(in_pilot, checks - in_pilot), tally(later, later_checks - later))
-        strata = [with_peers(Stratum { size, pilot_covers, pilot, follow_up })]
+        strata = [stratum_of(size, pilot_covers, pilot, follow_up)]
         (count, share) = (estimate_count(strata), share_of(strata))
         if count.low <= F64(hits) <= count.high { holding_count += chance }
         if share.low <= F64(hits) / F64(size) <= share.high { holding_share += chance }
@@ -321,7 +329,9 @@ test "an interval holds its estimate, and is a point only if every photo was che
   (pilot, follow_up) = (tallies[each(0..6)], tallies[each(0..6)])
   pilot_covers = pilot.checks() + each(0, 1, 50)
   size = pilot_covers + follow_up.checks() + each(0, 1, 50)
-  strata = [Stratum { size, pilot_covers, pilot, follow_up }]
+  stratum = stratum_of(size, pilot_covers, pilot, follow_up)
+  nobody = Peers { commoner: tally(0, 0), as_common: tally(0, 0) }
+  strata = [each(stratum, Stratum { ..stratum, peers: stratum.peers.map(_ => nobody) })]
   seen = pilot.hits + follow_up.hits
   unchecked = size - pilot.checks() - follow_up.checks()
 
@@ -417,7 +427,7 @@ fn possible_samples(
     for later in max(later_checks - (rest - left), 0)..=min(left, later_checks) {
       chance = chance_of(in_pilot, checks, hits, size) * chance_of(later, later_checks, left, rest)
       (pilot, follow_up) = (tally(in_pilot, checks - in_pilot), tally(later, later_checks - later))
-      samples.push((chance, with_peers(Stratum { size, pilot_covers, pilot, follow_up })))
+      samples.push((chance, stratum_of(size, pilot_covers, pilot, follow_up)))
     }
   }
 

@@ -5,7 +5,6 @@
 // its figures are those of a survey of very many such groups, with no luck in them.
 
 import ./catalog { GroupKey }
-import ./estimate { peers_of }
 import ./network { deer, empty, fox, unreadable }
 import ./plan { variability }
 import ./report { GroupReport }
@@ -56,8 +55,7 @@ fn Design.sample(self, order: [Verdict], due: Size) -> Sample {
     pilot_covers: min(due, order.size - checks),
   }
 
-  (follow_up, ceded) = (rest[..checks], due - group.pilot_covers)
-  Sample { group, pilot, follow_up, ceded, peers: peers_of(pilot, follow_up) }
+  Sample.new(group, pilot, rest[..checks], ceded: due - group.pilot_covers)
 }
 
 fn total_of(photos: [Verdict], score: fn(Verdict) -> F64) -> F64 {

@@ -6,13 +6,24 @@ import ./plan { Plan }
 import ./report { GroupReport }
 import ./sampler { Draw, Pool, Sampler, Verdict, are_verdicts_in }
 
-// A group, its verdicts, and the photos that its pilot ceded to its follow-up.
-pub data Sample {
-  group: GroupReport,
-  pilot: List<Verdict>,
-  follow_up: List<Verdict>,
+// A group and its verdicts.
+pub type Sample {
+  pub readonly group: GroupReport,
+  pub readonly pilot: List<Verdict>,
+  pub readonly follow_up: List<Verdict>,
+  // The photos that the pilot ceded to the follow-up.
   ceded: Size,
-  peers: Peers<List<Verdict>>,
+  // The peers of a follow-up of one check. They're kept because every species' estimate needs them.
+  peers: Peers<List<Verdict>>?,
+}
+
+pub fn Sample.new(
+  take group: GroupReport,
+  pilot: [Verdict],
+  follow_up: [Verdict],
+  ceded: Size,
+) -> Sample {
+  Sample { group, pilot, follow_up, ceded, peers: peers_of(pilot, follow_up) }
 }
 
 // Returns every group's sample. A part has to be chosen from these, since how many photos a pilot
@@ -46,7 +57,7 @@ pub fn samples_of(plan: Plan, sampler: Sampler) -> List<Sample> {
       pilot_covers,
     }
 
-    samples.push(Sample { group, pilot, follow_up, ceded, peers: peers_of(pilot, follow_up) })
+    samples.push(Sample.new(group, pilot, follow_up, ceded))
   }
 
   samples
@@ -86,7 +97,9 @@ pub fn Sample.stratum(self, tally: fn([Verdict]) -> Tally) -> Stratum {
     pilot: tally(@pilot),
     follow_up: tally(@follow_up),
     ceded: @ceded,
-    peers: Peers { commoner: tally(@peers.commoner), as_common: tally(@peers.as_common) },
+    peers: @peers.map(peers => {
+      Peers { commoner: tally(peers.commoner), as_common: tally(peers.as_common) }
+    }),
   }
 }
 
