@@ -20,6 +20,19 @@ pub data Estimate {
 // a share is taken of. Checks that are neither are `left_out`.
 pub data Tally { hits: Size, misses: Size, left_out: Size = 0 }
 
+fn Tally.checks(self) -> Int { @hits + @misses + @left_out }
+
+// Errors are worked out by giving each photo a score, and asking how far off the estimate of the
+// total score may be. A photo that's left out scores 0.
+data Scores { hit: F64, miss: F64 }
+
+// A count is its own total score.
+const count_scores = Scores { hit: 1.0, miss: 0.0 }
+
+// These total hits - share × (hits + misses). Dividing that total's error by the hits and misses
+// gives the share's.
+fn share_scores(share: F64) -> Scores { Scores { hit: 1.0 - share, miss: -share } }
+
 // A follow-up of just one check has no spread of its own, so it's compared with its peers. Those
 // are the pilot's checks with another verdict that's commoner than its own in both rounds together,
 // or as common. A tally can't say which they are, since it lumps different verdicts together.
@@ -64,8 +77,8 @@ const z = 1.96
 // Estimates how many of all the photos are hits.
 pub fn estimate_count(strata: [Stratum]) -> Estimate {
   totals = add_up(strata)
-  errors = errors_of(strata, 0.0)
-  (below, above) = totals.reach(errors, 0.0)
+  errors = errors_of(strata, count_scores)
+  (below, above) = totals.reach(errors, count_scores)
   Estimate {
     value: totals.hits,
     standard_error: errors.standard_error(),
@@ -81,8 +94,8 @@ pub fn estimate_share(strata: [Stratum]) -> Estimate? {
   if whole == 0.0 { return none }
 
   value = totals.hits / whole
-  errors = errors_of(strata, value)
-  (below, above) = totals.reach(errors, value)
+  errors = errors_of(strata, share_scores(value))
+  (below, above) = totals.reach(errors, share_scores(value))
   largest_whole = totals.seen_hits + totals.seen_misses + totals.unchecked
   least = totals.seen_hits / largest_whole
   most = (totals.seen_hits + totals.unchecked) / largest_whole
@@ -111,8 +124,8 @@ pub fn estimate_rate(strata: [Stratum], effort: u64) -> Rate {
   require effort > 0
 
   totals = add_up(strata)
-  errors = errors_of(strata, 0.0)
-  (below, above) = totals.reach(errors, 0.0)
+  errors = errors_of(strata, count_scores)
+  (below, above) = totals.reach(errors, count_scores)
   (least, most, units) = (totals.seen_hits, totals.seen_hits + totals.unchecked, F64(effort))
   Rate {
     value: totals.hits / units,
@@ -173,13 +186,13 @@ fn Reach.per(self, units: F64) -> Reach {
 }
 
 // Returns how far an interval reaches below its estimate and above it, in photos.
-fn Totals.reach(self, errors: Errors, share: F64) -> (Reach, Reach) {
+fn Totals.reach(self, errors: Errors, scores: Scores) -> (Reach, Reach) {
   Errors { variance, lean } = errors
 
-  // A miss that takes a hit's place moves hits - share × (hits + misses) by 1. One that takes the
-  // place of a left-out photo moves it by `share`, and a hit that does so by the rest.
-  step_down = max(@step_down, share * @left_out_step_down)
-  step_up = max(@step_up, (1.0 - share) * @left_out_step_up)
+  // A miss that takes a hit's place moves the total score by 1. A hit or a miss that takes the
+  // place of a left-out photo moves it by its own score.
+  step_down = max(@step_down, -scores.miss * @left_out_step_down)
+  step_up = max(@step_up, scores.hit * @left_out_step_up)
   below = Reach { margin: margin(variance, step_down), lean: max(lean, 0.0) }
   above = Reach { margin: margin(variance, step_up), lean: max(-lean, 0.0) }
   (below, above)
@@ -240,9 +253,8 @@ fn Totals.add(edit self, tally: Tally, covered: Size) {
   if 2 * tally.hits <= tally.checks() { @left_out_step_up = max(@left_out_step_up, step) }
 }
 
-// How far off an estimate of hits - share × (hits + misses) may be. If no pilot had ceded any
-// photos it would have no bias, so its error is that other estimate's luck, plus its lean from
-// there.
+// How far off an estimate of the total score may be. If no pilot had ceded any photos it would have
+// no bias, so its error is that other estimate's luck, plus its lean from there.
 data Errors {
   // The variance of that other estimate. The ceded one's own is no guide, since it's the pilots
   // that disagree that cede, and so count for less.
@@ -253,15 +265,15 @@ data Errors {
 
 fn Errors.standard_error(self) -> F64 { @variance.sqrt().hypot(@lean) }
 
-fn errors_of(strata: [Stratum], share: F64) -> Errors {
+fn errors_of(strata: [Stratum], scores: Scores) -> Errors {
   var errors = Errors {}
 
   // With every photo checked, the lean cancels the luck exactly.
   if strata.all(stratum => stratum.is_checked_in_full()) { return errors }
 
   for stratum in strata {
-    errors.variance += stratum.variance(share)
-    errors.lean += stratum.lean(share)
+    errors.variance += stratum.variance(scores)
+    errors.lean += stratum.lean(scores)
   }
 
   errors
@@ -269,27 +281,27 @@ fn errors_of(strata: [Stratum], share: F64) -> Errors {
 
 fn Stratum.is_checked_in_full(self) -> Bool { @pilot.checks() + @follow_up.checks() == @size }
 
-fn Stratum.lean(self, share: F64) -> F64 {
+fn Stratum.lean(self, scores: Scores) -> F64 {
   if @ceded == 0 { return 0.0 }
-  F64(@ceded) * (@follow_up.mean(share) - @pilot.mean(share))
+  F64(@ceded) * (@follow_up.mean(scores) - @pilot.mean(scores))
 }
 
 // The first term comes from which photos were in the pilot, and the second from which of the rest
 // were in the follow-up. Both shrink to 0 as each round comes to be due just its own photos.
-fn Stratum.variance(self, share: F64) -> F64 {
+fn Stratum.variance(self, scores: Scores) -> F64 {
   if @is_checked_in_full() and @ceded == 0 { return 0.0 }
 
   (pilot, due) = (F64(@pilot.checks()), F64(@pilot_covers + @ceded))
   rest = F64(@size) - pilot
   pilot_factor = F64(@size) * (due - pilot).powi(2) / (rest * pilot)
   follow_up_factor = (F64(@size) - due).powi(2) * (1.0 / F64(@follow_up.checks()) - 1.0 / rest)
-  pilot_factor * @pilot_spread(share) + follow_up_factor * @follow_up_spread(share)
+  pilot_factor * @pilot_spread(scores) + follow_up_factor * @follow_up_spread(scores)
 }
 
 // A pilot of one check has no spread of its own, so it uses that of both rounds. That's fair, since
 // one verdict has no say in the follow-up's size.
-fn Stratum.pilot_spread(self, share: F64) -> F64 {
-  if @pilot.checks() >= 2 { return @pilot.spread(share) }
+fn Stratum.pilot_spread(self, scores: Scores) -> F64 {
+  if @pilot.checks() >= 2 { return @pilot.spread(scores) }
 
   both = Tally {
     hits: @pilot.hits + @follow_up.hits,
@@ -297,7 +309,7 @@ fn Stratum.pilot_spread(self, share: F64) -> F64 {
     left_out: @pilot.left_out + @follow_up.left_out,
   }
 
-  both.spread(share)
+  both.spread(scores)
 }
 
 // A follow-up of one check mustn't use the spread of both rounds. It's often that small just
@@ -307,35 +319,33 @@ fn Stratum.pilot_spread(self, share: F64) -> F64 {
 // each of the pilot's. The two could as well have been drawn the other way round. Of those two
 // draws, the pair counts in full in the one whose pilot agrees more, since that's the one that gets
 // the smaller follow-up. On average this is exact if the pilot had no say, and otherwise errs high.
-fn Stratum.follow_up_spread(self, share: F64) -> F64 {
-  peers = @peers else return @follow_up.spread(share)
+fn Stratum.follow_up_spread(self, scores: Scores) -> F64 {
+  peers = @peers else return @follow_up.spread(scores)
 
-  (lone, rest) = (@follow_up.mean(share), F64(@size - @pilot.checks()))
+  (lone, rest) = (@follow_up.mean(scores), F64(@size - @pilot.checks()))
 
   // A left-out score lies between a hit's and a miss's, so pairs with it understate their spread.
   for_left_out = F64(peers.commoner.left_out) * lone.powi(2) / (rest - 1.0)
-  pairs = peers.commoner.squares_from(lone, share) + peers.as_common.squares_from(lone, share) / 2.0
+  pairs =
+    peers.commoner.squares_from(lone, scores) + peers.as_common.squares_from(lone, scores) / 2.0
   (pairs + for_left_out) / F64(@pilot.checks())
 }
 
-// Returns the sample variance of scores that are 1 - share for a hit, -share for a miss, and 0 for
-// the rest. It adds up squared differences between pairs, which rounding can't make negative.
-fn Tally.spread(self, share: F64) -> F64 {
+// Returns the sample variance of the checks' scores. It adds up squared differences between pairs,
+// which rounding can't make negative. A hit and a miss always differ by 1.
+fn Tally.spread(self, scores: Scores) -> F64 {
   (hits, misses, checks) = (F64(@hits), F64(@misses), F64(@checks()))
-  with_left_out = F64(@left_out) * (hits * (1.0 - share).powi(2) + misses * share.powi(2))
+  with_left_out = F64(@left_out) * (hits * scores.hit.powi(2) + misses * scores.miss.powi(2))
   (hits * misses + with_left_out) / (checks * (checks - 1.0))
 }
 
-// Returns the mean of those scores.
-fn Tally.mean(self, share: F64) -> F64 {
-  (F64(@hits) * (1.0 - share) - F64(@misses) * share) / F64(@checks())
+fn Tally.mean(self, scores: Scores) -> F64 {
+  (F64(@hits) * scores.hit + F64(@misses) * scores.miss) / F64(@checks())
 }
 
-// Returns the sum of their squared differences from `score`.
-fn Tally.squares_from(self, score: F64, share: F64) -> F64 {
-  F64(@hits) * (1.0 - share - score).powi(2)
-    + F64(@misses) * (share + score).powi(2)
-    + F64(@left_out) * score.powi(2)
+// Returns the sum of the squared differences between the checks' scores and `center`.
+fn Tally.squares_from(self, center: F64, scores: Scores) -> F64 {
+  F64(@hits) * (scores.hit - center).powi(2)
+    + F64(@misses) * (scores.miss - center).powi(2)
+    + F64(@left_out) * center.powi(2)
 }
-
-fn Tally.checks(self) -> Int { @hits + @misses + @left_out }

@@ -282,7 +282,7 @@ test "over all possible samples, the lean is the bias, and is within the photos 
         chance_of(in_pilot, 3, hits, size) * chance_of(later, checks, hits - in_pilot, size - 3)
       (pilot, follow_up) = (tally(in_pilot, 3 - in_pilot), tally(later, checks - later))
       strata = [Stratum { size, pilot_covers: due - ceded, pilot, follow_up, ceded }]
-      lean = strata[0].lean(0.0)
+      lean = strata[0].lean(count_scores)
       expect lean.abs() <= F64(ceded)
       bias += chance * (estimate_count(strata).value - F64(hits))
       mean_lean += chance * lean
@@ -318,7 +318,8 @@ test "a lean widens an interval only on the side where the truth is likely to be
 
   // The estimated hits and misses come to 4,523.
   share = share_of(ceding)
-  (lean, variance) = (18.0 + 3.0 * share.value, errors_of(unceded, share.value).variance)
+  lean = 18.0 + 3.0 * share.value
+  variance = errors_of(unceded, share_scores(share.value)).variance
   expect is_near(share.below() * 4523.0, margin(variance, 19.0) + 1.0)
   expect is_near((share.above() - share.below()) * 4523.0, lean)
   expect is_near(share.standard_error * 4523.0, variance.sqrt().hypot(lean))
