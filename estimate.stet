@@ -76,14 +76,12 @@ const z = 1.96
 
 // Estimates how many of all the photos are hits.
 pub fn estimate_count(strata: [Stratum]) -> Estimate {
-  totals = add_up(strata)
-  errors = errors_of(strata, count_scores)
-  (below, above) = totals.reach(errors, count_scores)
+  Count { value, least, most, errors } = count_of(strata)
   Estimate {
-    value: totals.hits,
+    value,
     standard_error: errors.standard_error(),
-    low: max(totals.hits - below.total(), totals.seen_hits),
-    high: min(totals.hits + above.total(), totals.seen_hits + totals.unchecked),
+    low: max(value - errors.below().total(), least),
+    high: min(value + errors.above().total(), most),
   }
 }
 
@@ -95,15 +93,14 @@ pub fn estimate_share(strata: [Stratum]) -> Estimate? {
 
   value = totals.hits / whole
   errors = errors_of(strata, share_scores(value))
-  (below, above) = totals.reach(errors, share_scores(value))
   largest_whole = totals.seen_hits + totals.seen_misses + totals.unchecked
   least = totals.seen_hits / largest_whole
   most = (totals.seen_hits + totals.unchecked) / largest_whole
   Estimate {
     value,
     standard_error: errors.standard_error() / whole,
-    low: max((totals.hits - below.total()) / whole, least),
-    high: min((totals.hits + above.total()) / whole, most),
+    low: max((totals.hits - errors.below().total()) / whole, least),
+    high: min((totals.hits + errors.above().total()) / whole, most),
   }
 }
 
@@ -123,18 +120,16 @@ pub type Rate {
 pub fn estimate_rate(strata: [Stratum], effort: u64) -> Rate {
   require effort > 0
 
-  totals = add_up(strata)
-  errors = errors_of(strata, count_scores)
-  (below, above) = totals.reach(errors, count_scores)
-  (least, most, units) = (totals.seen_hits, totals.seen_hits + totals.unchecked, F64(effort))
+  Count { value, least, most, errors } = count_of(strata)
+  units = F64(effort)
   Rate {
-    value: totals.hits / units,
+    value: value / units,
     deviation: errors.variance.sqrt() / units,
     lean: errors.lean / units,
     least: least / units,
     most: most / units,
-    below: below.within(totals.hits - least).per(units),
-    above: above.within(most - totals.hits).per(units),
+    below: errors.below().within(value - least).per(units),
+    above: errors.above().within(most - value).per(units),
   }
 }
 
@@ -185,27 +180,18 @@ fn Reach.per(self, units: F64) -> Reach {
   Reach { margin: @margin / units, whole_photo: @whole_photo / units, lean: @lean / units }
 }
 
-// Returns how far an interval reaches below its estimate and above it, in photos.
-fn Totals.reach(self, errors: Errors, scores: Scores) -> (Reach, Reach) {
-  Errors { variance, lean } = errors
+// The estimated hits, and what they would be if none of the unchecked photos were hits, or all
+// were.
+data Count { value: F64, least: F64, most: F64, errors: Errors }
 
-  // A miss that takes a hit's place moves the total score by 1. A hit or a miss that takes the
-  // place of a left-out photo moves it by its own score.
-  step_down = max(@step_down, -scores.miss * @left_out_step_down)
-  step_up = max(@step_up, scores.hit * @left_out_step_up)
-  below = Reach { margin: margin(variance, step_down), lean: max(lean, 0.0) }
-  above = Reach { margin: margin(variance, step_up), lean: max(-lean, 0.0) }
-  (below, above)
-}
-
-// Returns how far the luck of the draw may put the truth from an estimate, in photos.
-//
-// As in Wilson's interval, it uses the variance that there would be at the interval's end, by
-// solving margin² = z² (variance + step × margin). So a species that was never seen still gets an
-// upper limit, of about four checks' worth of photos.
-fn margin(variance: F64, step: F64) -> F64 {
-  shift = z * z * step / 2.0
-  shift + (z * z * variance + shift * shift).sqrt()
+fn count_of(strata: [Stratum]) -> Count {
+  totals = add_up(strata)
+  Count {
+    value: totals.hits,
+    least: totals.seen_hits,
+    most: totals.seen_hits + totals.unchecked,
+    errors: errors_of(strata, count_scores),
+  }
 }
 
 data Totals {
@@ -216,12 +202,6 @@ data Totals {
   seen_hits: F64 = 0.0,
   seen_misses: F64 = 0.0,
   unchecked: F64 = 0.0,
-  // The most unchecked photos that one check stands for, where misses are rare and where hits are.
-  step_down: F64 = 0.0,
-  step_up: F64 = 0.0,
-  // The same, where they're rare among all the checks, including those that are left out.
-  left_out_step_down: F64 = 0.0,
-  left_out_step_up: F64 = 0.0,
 }
 
 fn add_up(strata: [Stratum]) -> Totals {
@@ -245,12 +225,6 @@ fn Totals.add(edit self, tally: Tally, covered: Size) {
   @seen_hits += F64(tally.hits)
   @seen_misses += F64(tally.misses)
   @unchecked += unchecked
-
-  step = unchecked / checks
-  if tally.misses <= tally.hits { @step_down = max(@step_down, step) }
-  if tally.hits <= tally.misses { @step_up = max(@step_up, step) }
-  if 2 * tally.misses <= tally.checks() { @left_out_step_down = max(@left_out_step_down, step) }
-  if 2 * tally.hits <= tally.checks() { @left_out_step_up = max(@left_out_step_up, step) }
 }
 
 // How far off an estimate of the total score may be. If no pilot had ceded any photos it would have
@@ -261,9 +235,18 @@ data Errors {
   variance: F64 = 0.0,
   // How much higher the estimate is than that other one. On average this is the bias.
   lean: F64 = 0.0,
+  steps: Steps = Steps {},
 }
 
 fn Errors.standard_error(self) -> F64 { @variance.sqrt().hypot(@lean) }
+
+fn Errors.below(self) -> Reach {
+  Reach { margin: margin(@variance, @steps.down), lean: max(@lean, 0.0) }
+}
+
+fn Errors.above(self) -> Reach {
+  Reach { margin: margin(@variance, @steps.up), lean: max(-@lean, 0.0) }
+}
 
 fn errors_of(strata: [Stratum], scores: Scores) -> Errors {
   var errors = Errors {}
@@ -274,9 +257,52 @@ fn errors_of(strata: [Stratum], scores: Scores) -> Errors {
   for stratum in strata {
     errors.variance += stratum.variance(scores)
     errors.lean += stratum.lean(scores)
+    errors.steps.allow_for(stratum.pilot, stratum.pilot_covers, scores)
+    errors.steps.allow_for(stratum.follow_up, stratum.size - stratum.pilot_covers, scores)
   }
 
   errors
+}
+
+// Returns how far the luck of the draw may put the true total score from its estimate.
+//
+// A sample that happens to find too few of something rare also shows too little variance. So, as in
+// Wilson's interval, this uses the variance that there would be at the interval's end, by solving
+// margin² = z² (variance + step × margin). A species that was never seen then still gets an upper
+// limit, of about four checks' worth of photos.
+fn margin(variance: F64, step: F64) -> F64 {
+  shift = z * z * step / 2.0
+  shift + (z * z * variance + shift * shift).sqrt()
+}
+
+// How fast the variance may grow as the truth moves down from the estimate, toward more misses, and
+// up, toward more hits. That's about as much as one check moves the estimate. What was overlooked
+// could be in any round's photos, so each step is the largest of any round's.
+data Steps { down: F64 = 0.0, up: F64 = 0.0 }
+
+// Allows for a round that stands for `covered` photos.
+fn Steps.allow_for(edit self, tally: Tally, covered: Size, scores: Scores) {
+  if covered == 0 { return }
+
+  Tally { hits, misses, left_out } = tally
+  unchecked_per_check = (F64(covered) - F64(tally.checks())) / F64(tally.checks())
+  @down = max(@down, unchecked_per_check * step_per_photo(misses, hits, left_out, scores.miss))
+  @up = max(@up, unchecked_per_check * step_per_photo(hits, misses, left_out, scores.hit))
+}
+
+// Returns the step toward one kind of photo, hits or misses, for each unchecked photo that a check
+// stands for. The round `found` so many of that kind, which has this `score`.
+//
+// Variance is greatest in an even mix, so more of a kind adds to it only while that kind is rare.
+// Where it's already most of the checks, more would shrink it, and the sample's own is enough.
+fn step_per_photo(found: Size, opposite: Size, left_out: Size, score: F64) -> F64 {
+  // A photo that takes the place of one of the opposite kind moves the total by 1.
+  if found <= opposite { return 1.0 }
+
+  // If it's rare only beside the left-out photos too, it takes the place of a score of 0.
+  if found <= opposite + left_out { return score.abs() }
+
+  0.0
 }
 
 fn Stratum.is_checked_in_full(self) -> Bool { @pilot.checks() + @follow_up.checks() == @size }
