@@ -34,3 +34,8 @@ pub fn finish_survey(
 
     Ok(survey)
 }
+
+// This has `cargo test` run the main example in README.md.
+#[cfg(doctest)]
+#[doc = include_str!("../../../README.md")]
+struct Readme;
