@@ -19,11 +19,12 @@ pub type Sample {
 
 pub fn Sample.new(
   take group: GroupReport,
-  pilot: [Verdict],
-  follow_up: [Verdict],
+  take pilot: List<Verdict>,
+  take follow_up: List<Verdict>,
   ceded: Size,
 ) -> Sample {
-  Sample { group, pilot, follow_up, ceded, peers: peers_of(pilot, follow_up) }
+  peers = peers_of(pilot, follow_up)
+  Sample { group, pilot, follow_up, ceded, peers }
 }
 
 // Returns every group's sample. A part has to be chosen from these, since how many photos a pilot
